@@ -1,0 +1,24 @@
+// The first screen.
+import ./glass_set
+import ./shelf { Shelf }
+
+pub view Welcome() {
+  <section class="screen">
+    <hgroup>
+      <h1>"Pour Until It " <em>"Sings"</em></h1>
+      <p>"Tune eight wineglasses with a jug of water and your ears, then hear them play."</p>
+    </hgroup>
+    <Shelf set={glass_set.flawless()}/>
+    <ol class="how">
+      <li>
+        <b>"Hold to pour."</b> " Two glasses sing together, and water lowers the pitch of yours."
+      </li>
+      <li>
+        <b>"Listen to the throb."</b> " It slows as the two come into tune. Let go when it's still."
+      </li>
+      <li>
+        <b>"One pour each."</b> " Your glass becomes the next one's reference, flaws and all."
+      </li>
+    </ol>
+  </section>
+}
