@@ -39,6 +39,21 @@ hgroup p { font-size: 1.1rem; color: var(--dim) }
   padding: 0.5rem 1rem 2rem;
 }
 
+.caption { position: relative; min-height: 4.2rem; text-align: center; text-wrap: balance }
+.caption h2 { font-size: 1.5rem; line-height: 1.4 }
+.caption em { color: var(--gold) }
+.caption p { color: var(--dim) }
+
+.buttons { display: flex; flex-wrap: wrap; justify-content: center; gap: 0.75rem }
+
+button.grand {
+  position: relative;
+  min-width: min(17rem, 80vw);
+  min-height: 3.4rem;
+  border-radius: 2rem;
+  font-size: 1.1rem;
+}
+
 /* They're a harlequin set, with a color for each note. */
 .note-do { --hue: 350 }
 .note-re { --hue: 20 }

@@ -1,4 +1,5 @@
 // The first screen.
+import ./game
 import ./glass_set
 import ./shelf { Shelf }
 
@@ -9,6 +10,9 @@ pub view Welcome() {
       <p>"Tune eight wineglasses with a jug of water and your ears, then hear them play."</p>
     </hgroup>
     <Shelf set={glass_set.flawless()}/>
+    <div class="buttons">
+      <button class="primary grand" on.click={game.start()}>"Start tuning"</button>
+    </div>
     <ol class="how">
       <li>
         <b>"Hold to pour."</b> " Two glasses sing together, and water lowers the pitch of yours."

@@ -1,0 +1,29 @@
+.bench { gap: 0.75rem; user-select: none; -webkit-user-select: none }
+
+h1 { font-size: clamp(1.4rem, 3.4vw, 2.1rem) }
+h1 em { color: hsl(var(--hue) 85% 78%) }
+
+.progress { display: flex; justify-content: center; margin: 0.2rem 0 0; padding: 0; list-style: none }
+
+.progress li {
+  display: grid;
+  width: min(3.8rem, 11.4vw);
+  margin: 0;
+  padding: 0.2rem 0;
+  border-bottom: 2px solid var(--line);
+  font-size: min(0.8rem, 2.9vw);
+  line-height: 1.35;
+  white-space: nowrap;
+  color: var(--dim);
+}
+
+.progress b { font-size: 0.9rem; color: hsl(var(--hue) 80% 78%) }
+.progress [aria-current=step] { border-color: hsl(var(--hue) 85% 70%); color: var(--ivory) }
+
+.pour { touch-action: none; -webkit-touch-callout: none; transition: scale 0.2s, box-shadow 0.4s }
+.pour.held { scale: 0.97; box-shadow: 0 0 2.5rem rgb(240 198 116 / 0.5) }
+.pour kbd { border: 1px solid; background: none; box-shadow: none; color: inherit; opacity: 0.7 }
+
+@media (hover: none) {
+  .pour kbd { display: none }
+}

@@ -1,0 +1,109 @@
+// The screen where the glasses are tuned.
+import icons { Icon }
+import ./game
+import ./glass { Glass }
+import ./jug
+import ./scale { glass_count, tuning_order }
+import ./stage { Stage }
+import ./wording
+
+pub view Bench() {
+  glass = game.glass else return
+
+  <section class="screen bench">
+    <hgroup>
+      <h1>
+        "Tune " <em class="note-{glass.note.name}">{glass.note.label}</em>
+        " {glass.note.interval.label} {wording.reference_name(game.reference)}"
+      </h1>
+      <Progress/>
+    </hgroup>
+    <Stage glass={glass} reference={game.reference}/>
+    <div class="caption" role="status">
+      if game.set.open is none { <Outcome glass={glass}/> } else { <Advice glass={glass}/> }
+    </div>
+    if game.set.open is none { <NextButton/> } else { <PourButton/> }
+  </section>
+}
+
+view Progress() {
+  <ol class="progress" aria-label="Points for each glass">
+    for turn, note in tuning_order key turn {
+      <li class="note-{note.name}" aria-current={if turn == game.turn { "step" } else { "false" }}>
+        <span>{note.label}</span>
+        <b>
+          if game.set.finished.get(turn) is some(glass) { "{glass.points()}" } else { "·" }
+        </b>
+      </li>
+    }
+  </ol>
+}
+
+view Advice(glass: Glass) {
+  if game.was_too_brief {
+    <h2>"Not a drop yet."</h2>
+    <p>"Keep the button held down for the whole pour."</p>
+  } else if glass.water == jug.brim {
+    <h2>"It's full."</h2>
+    <p>"You can let go now."</p>
+  } else if game.is_holding {
+    <h2>"Listen…"</h2>
+    <p>"Let go when the throbbing slows to a stop."</p>
+  } else {
+    <h2>"Glass {game.turn + 1} of {glass_count}, the {glass.shape().label}"</h2>
+    <p>"You get one pour. Hold on until the throbbing stops."</p>
+  }
+}
+
+view Outcome(glass: Glass) {
+  <h2>
+    "{wording.verdict(glass.points())} " <em>{glass.points().with_noun("point", "points")}</em>
+  </h2>
+  <p>{wording.outcome(glass)}</p>
+}
+
+// Having `on.pointermove` makes the button follow a pointer that slides off it.
+view PourButton() {
+  <button
+    class="primary grand pour"
+    class.held={game.is_holding}
+    autofocus
+    on.pointerdown={if event.button == 0 { game.press(:pointer(event.id), event.time_stamp) }}
+    on.pointermove={}
+    on.pointerup={game.release(:pointer(event.id), event.time_stamp)}
+    on.pointercancel={game.release(:pointer(event.id), event.time_stamp)}
+    on.contextmenu.prevent={}
+    on.keydown.enter={if not event.repeat { game.press(:key("Enter"), event.time_stamp) }}
+  >
+    <Icon name={icons.droplet}/>
+    "Hold to pour"
+    <kbd aria-hidden="true">"Space"</kbd>
+  </button>
+}
+
+view NextButton() {
+  <button
+    class="grand"
+    disabled={game.settle.running}
+    autofocus={not game.settle.running}
+    on.click={game.move_on()}
+  >
+    "Next glass"
+    <Icon name={icons.arrow_right}/>
+  </button>
+}
+
+// Space pours wherever the focus is. The page hears keys, since the bench may not have the focus.
+pub fn key_down(event: KeyEvent) {
+  if game.screen != :bench { return }
+
+  // A key that's still down from the last button mustn't press the next one.
+  if event.repeat and event.key is " " | "Enter" {
+    event.prevent_default()
+  } else if event.key == " " and game.set.open is not none {
+    event.prevent_default()
+    game.press(:key(" "), event.time_stamp)
+  }
+}
+
+pub fn key_up(event: KeyEvent) { game.release(:key(event.key), event.time_stamp) }

@@ -1,0 +1,29 @@
+// What the page tests share.
+import test_tabs { BrowserTab, css, open_tab, wait }
+import ./cupboard { Cupboard }
+import ./glass { TrueTime }
+
+// Every glass from this cupboard comes true after 8.4 seconds, with 70,000 parts of water.
+pub const true_hold = 8400ms
+
+pub data KnownCupboard {}
+
+pub KnownCupboard is Cupboard {
+  fn pick(self) -> TrueTime { 8400 }
+}
+
+pub fn start_game() -> BrowserTab {
+  tab = open_tab("/")
+  tab.set_frame_rate(5)
+  tab.click("Start tuning")
+  tab
+}
+
+pub fn pour_for(tab: BrowserTab, time: Duration) {
+  tab.key_down("space")
+  wait(time)
+  tab.key_up("space")
+  wait(600ms)
+}
+
+pub fn caption(tab: BrowserTab) -> List<Text> { tab.texts(css(".caption > *")) }
