@@ -23,7 +23,7 @@ main {
   color: var(--ivory);
 }
 
-h1, h2 { margin: 0; font-weight: 400; line-height: 1.1; letter-spacing: -0.01em }
+h1, h2 { margin: 0; font: 400 1.7rem/1.1 var(--font-heading); letter-spacing: -0.01em }
 p { margin: 0 }
 
 hgroup { display: grid; gap: 0.6rem; text-align: center; text-wrap: balance }

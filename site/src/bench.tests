@@ -125,3 +125,14 @@ test "the keyboard alone pours and moves on, and a repeating key pours nothing m
   tab.key_up(key)
   expect caption(tab)[0] == "Glass 2 of 8, the thistle" and tab.is_focused("Hold to pour")
 }
+
+test "the jug tips at once, and the stream runs only while the water is rising" {
+  tab = start_game()
+  tab.key_down("space")
+  wait(300ms)
+  expect tab.count(css(".tipped")) == 1 and tab.count(css(".stream")) == 0
+  wait(1s)
+  expect tab.count(css(".stream")) == 1
+  if each(true, false) { tab.key_up("space") } else { wait(20s) }
+  expect tab.count(css(".tipped")) == 0 and tab.count(css(".stream")) == 0
+}

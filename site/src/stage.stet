@@ -1,12 +1,13 @@
 // The picture of a pour: the reference on the left, and the glass that's being tuned on the right.
 import ./glass { Glass, Shape }
 import ./glassware { Wineglass }
+import ./hands { Finger, Jug }
 import ./outline
 import ./wording
 
 const makers_water = 55_000
 
-pub view Stage(glass: Glass, reference: Glass?) {
+pub view Stage(glass: Glass, reference: Glass?, held_for: Int) {
   live shape = glass.shape()
   live reference_shape: Shape? = reference?.shape()
   live own_outline = outline.of(@shape)
@@ -25,15 +26,22 @@ pub view Stage(glass: Glass, reference: Glass?) {
           water={reference?.water else makers_water}
           is_singing={true}
         />
+        <Finger rim={@reference_outline.rim()} leans_left={true}/>
         <text y="34">{reference?.note.label else "The maker's glass"}</text>
       </g>
       <g class="own note-{glass.note.name}" transform="translate(160 0)">
         <Wineglass outline={@own_outline} water={glass.water} is_singing={true}/>
+        <Jug held_for={held_for} surface={@own_outline.surface(glass.water)}/>
+        <Finger rim={@own_outline.rim()}/>
         <text y="34">{glass.note.label}</text>
       </g>
       <linearGradient id="table" x2="0" y2="1">
         <stop offset="0" stop-color="#8f9bdc" stop-opacity="0.16"/>
         <stop offset="1" stop-color="#8f9bdc" stop-opacity="0"/>
+      </linearGradient>
+      <linearGradient id="skin" x2="0" y2="1">
+        <stop offset="0" stop-color="#b9805f" stop-opacity="0"/>
+        <stop offset="0.6" stop-color="#d39c7a"/>
       </linearGradient>
     </svg>
   </div>
