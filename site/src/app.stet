@@ -4,14 +4,53 @@ import ./bench { Bench }
 import ./cupboard { Cupboard, RandomCupboard }
 import ./game
 import ./glassware
+import ./speaker { Duet, Speaker }
+import ./web_speaker { WebSpeaker }
 import ./welcome { Welcome }
 
 const config = site.Config { base: "./" }
 
 with Cupboard = RandomCupboard {}
+with Speaker = WebSpeaker {}
+
+var is_in_view = Window.is_visible()
+
+live duet: Duet? = match game.screen {
+  :bench => game.glass.map(glass => speaker.duet(glass, game.held_for))
+  else => none
+}
+
+live is_muted = not @is_in_view
+
+task keep_singing {
+  restart on @duet
+
+  Speaker.sing(@duet)
+}
+
+task keep_volume {
+  restart on @is_muted
+
+  Speaker.set_muted(@is_muted)
+}
+
+task watch_visibility {
+  loop {
+    await Window.wait_for(["visibilitychange"])
+    @is_in_view = Window.is_visible()
+  }
+}
 
 view Page() {
-  <main class="dark" on.keydown={bench.key_down(event)} on.keyup={bench.key_up(event)}>
+  <main
+    class="dark"
+    on.click={Speaker.wake()}
+    on.keydown={
+      Speaker.wake()
+      bench.key_down(event)
+    }
+    on.keyup={bench.key_up(event)}
+  >
     <glassware.Gradients/>
     match game.screen {
       :welcome => <Welcome/>

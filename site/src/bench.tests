@@ -1,8 +1,9 @@
 import test_tabs { css, wait }
 import ./cupboard { Cupboard }
-import ./player { KnownCupboard, caption, pour_for, start_game, true_hold }
+import ./player { KnownCupboard, QuietSpeaker, caption, pour_for, start_game, true_hold }
+import ./speaker { Speaker }
 
-with test_tabs, Cupboard = KnownCupboard {}
+with test_tabs, Cupboard = KnownCupboard {}, Speaker = QuietSpeaker {}
 
 test "a true pour earns full marks, and becomes the next reference" {
   tab = start_game()

@@ -2,6 +2,7 @@
 import test_tabs { BrowserTab, css, open_tab, wait }
 import ./cupboard { Cupboard }
 import ./glass { TrueTime }
+import ./speaker { Duet, Speaker }
 
 // Every glass from this cupboard comes true after 8.4 seconds, with 70,000 parts of water.
 pub const true_hold = 8400ms
@@ -27,3 +28,12 @@ pub fn pour_for(tab: BrowserTab, time: Duration) {
 }
 
 pub fn caption(tab: BrowserTab) -> List<Text> { tab.texts(css(".caption > *")) }
+
+// A test reads what was sounded from the port's calls.
+pub data QuietSpeaker {}
+
+pub QuietSpeaker is Speaker {
+  fn wake(self) {}
+  fn sing(self, _duet: Duet?) {}
+  fn set_muted(self, _is_muted: Bool) {}
+}

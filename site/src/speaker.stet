@@ -1,0 +1,28 @@
+// What the page asks to have sounded. It's a port so that a test can listen.
+import ./glass { Glass }
+import ./jug
+import ./scale { hertz }
+
+// A glass under a wet finger. `harmonic` is the one that meets the other glass's, and throbs.
+pub data Voice { hertz: F64, harmonic: Int }
+
+// `flow` is the strength of the stream, from 0 to 1.
+pub data Duet { reference: Voice, own: Voice, flow: F64 }
+
+pub port Speaker {
+  // A browser allows sound only from a click or a key press, so this is called for each.
+  wake()
+
+  // Keeps two glasses singing until the next call. None stops them.
+  sing(duet: Duet?)
+  set_muted(is_muted: Bool)
+}
+
+pub fn duet(glass: Glass, held_for: Int) -> Duet {
+  interval = glass.note.interval
+  Duet {
+    reference: Voice { hertz: hertz(glass.reference), harmonic: interval.reference_harmonic },
+    own: Voice { hertz: hertz(glass.pitch()), harmonic: interval.own_harmonic },
+    flow: jug.flow_after(held_for),
+  }
+}
