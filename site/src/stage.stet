@@ -2,6 +2,7 @@
 import ./glass { Glass, Shape }
 import ./glassware { Wineglass }
 import ./hands { Finger, Jug }
+import ./knot { Knot }
 import ./outline
 import ./wording
 
@@ -34,6 +35,9 @@ pub view Stage(glass: Glass, reference: Glass?, held_for: Int) {
         <Jug held_for={held_for} surface={@own_outline.surface(glass.water)}/>
         <Finger rim={@own_outline.rim()}/>
         <text y="34">{glass.note.label}</text>
+      </g>
+      <g transform="translate(0 -128)">
+        <Knot interval={glass.note.interval} throb_rate={glass.throb_rate()}/>
       </g>
       <linearGradient id="table" x2="0" y2="1">
         <stop offset="0" stop-color="#8f9bdc" stop-opacity="0.16"/>
