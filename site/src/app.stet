@@ -5,6 +5,7 @@ import ./cupboard { Cupboard, RandomCupboard }
 import ./game
 import ./glassware
 import ./speaker { Duet, Speaker }
+import ./top_bar { TopBar }
 import ./web_speaker { WebSpeaker }
 import ./welcome { Welcome }
 
@@ -20,7 +21,7 @@ live duet: Duet? = match game.screen {
   else => none
 }
 
-live is_muted = not @is_in_view
+live is_muted = not (top_bar.is_sound_on and @is_in_view)
 
 task keep_singing {
   restart on @duet
@@ -42,16 +43,9 @@ task watch_visibility {
 }
 
 view Page() {
-  <main
-    class="dark"
-    on.click={Speaker.wake()}
-    on.keydown={
-      Speaker.wake()
-      bench.key_down(event)
-    }
-    on.keyup={bench.key_up(event)}
-  >
+  <main class="dark" on.keydown={bench.key_down(event)} on.keyup={bench.key_up(event)}>
     <glassware.Gradients/>
+    <TopBar/>
     match game.screen {
       :welcome => <Welcome/>
       :bench => <Bench/>

@@ -1,4 +1,7 @@
+// These run the page with its real speaker and cupboard. A fake speaker can't be reached from a tab
+// that's unloading, so the tests that reload belong here.
 import test_tabs { css, open_tab }
+import ./player { start_game }
 
 with test_tabs
 
@@ -7,4 +10,14 @@ test "the first screen shows eight different glasses, from low to high" {
   expect tab.texts(css(".shelf .name")) == ["Do", "Re", "Mi", "Fa", "Sol", "La", "Ti", "High Do"]
   bowls = List.filled_by(8, i => tab.attribute(css(".place:nth-child({i + 1}) .bowl"), "d"))
   expect Set.of(bowls).size == 8
+}
+
+test "Ears only hides the knot, and is remembered" {
+  tab = start_game()
+  expect tab.count(css(".knot")) == 1
+  tab.click("Ears only")
+  expect tab.count(css(".knot")) == 0
+  tab.reload()
+  tab.click("Start tuning")
+  expect tab.count(css(".knot")) == 0
 }

@@ -5,6 +5,7 @@ import ./glass { Glass }
 import ./jug
 import ./scale { glass_count, tuning_order }
 import ./stage { Stage }
+import ./top_bar
 import ./wording
 
 pub view Bench() {
@@ -18,7 +19,12 @@ pub view Bench() {
       </h1>
       <Progress/>
     </hgroup>
-    <Stage glass={glass} reference={game.reference} held_for={game.held_for}/>
+    <Stage
+      glass={glass}
+      reference={game.reference}
+      held_for={game.held_for}
+      shows_knot={not top_bar.is_ears_only}
+    />
     <div class="caption" role="status">
       if game.set.open is none { <Outcome glass={glass}/> } else { <Advice glass={glass}/> }
     </div>

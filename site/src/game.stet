@@ -33,6 +33,8 @@ pub fn start() {
   move_on()
 }
 
+pub fn leave() { @screen = :welcome }
+
 pub fn move_on() {
   @was_too_brief = false
   @set.take_glass(Cupboard.pick())

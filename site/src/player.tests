@@ -33,7 +33,6 @@ pub fn caption(tab: BrowserTab) -> List<Text> { tab.texts(css(".caption > *")) }
 pub data QuietSpeaker {}
 
 pub QuietSpeaker is Speaker {
-  fn wake(self) {}
   fn sing(self, _duet: Duet?) {}
   fn set_muted(self, _is_muted: Bool) {}
 }

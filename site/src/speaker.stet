@@ -10,9 +10,6 @@ pub data Voice { hertz: F64, harmonic: Int }
 pub data Duet { reference: Voice, own: Voice, flow: F64 }
 
 pub port Speaker {
-  // A browser allows sound only from a click or a key press, so this is called for each.
-  wake()
-
   // Keeps two glasses singing until the next call. None stops them.
   sing(duet: Duet?)
   set_muted(is_muted: Bool)

@@ -36,7 +36,6 @@ test "the reference that's sounded is the glass as it was poured" {
 
 test "the page is silent while it's out of sight" {
   tab = start_game()
-  expect Speaker.wake.calls.size > 0
   tab.hide()
   wait(1s)
   tab.show()

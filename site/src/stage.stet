@@ -8,7 +8,7 @@ import ./wording
 
 const makers_water = 55_000
 
-pub view Stage(glass: Glass, reference: Glass?, held_for: Int) {
+pub view Stage(glass: Glass, reference: Glass?, held_for: Int, shows_knot: Bool = true) {
   live shape = glass.shape()
   live reference_shape: Shape? = reference?.shape()
   live own_outline = outline.of(@shape)
@@ -37,7 +37,9 @@ pub view Stage(glass: Glass, reference: Glass?, held_for: Int) {
         <text y="34">{glass.note.label}</text>
       </g>
       <g transform="translate(0 -128)">
-        <Knot interval={glass.note.interval} throb_rate={glass.throb_rate()}/>
+        if shows_knot {
+          <Knot interval={glass.note.interval} throb_rate={glass.throb_rate()}/>
+        }
       </g>
       <linearGradient id="table" x2="0" y2="1">
         <stop offset="0" stop-color="#8f9bdc" stop-opacity="0.16"/>

@@ -9,7 +9,8 @@ var studio: Studio? = none
 var singers: Singers? = none
 var volume = 1.0
 
-// This is none in a browser that has no Web Audio.
+// A browser allows sound only after a press, so the studio is made for the first sound. It's none
+// in a browser that has no Web Audio.
 fn open_studio() -> Studio? {
   if @studio is none and window.supports("AudioContext") {
     context = AudioContext()
@@ -18,12 +19,13 @@ fn open_studio() -> Studio? {
     @studio = Studio { context, master, trickle: synth.trickle(master) }
   }
 
+  if @studio?.context is some(context) and context.state != :running { resume(context) }
   @studio
 }
 
 // A phone suspends a page's sound for a call, and may refuse to resume it until the next press.
 action resume(context: AudioContext) {
-  overlap if running
+  restart if running
 
   await context.resume() catch _ {}
 }
@@ -56,11 +58,6 @@ fn set_volume(level: F64) {
 pub data WebSpeaker {}
 
 pub WebSpeaker is Speaker {
-  fn wake(self) {
-    context = open_studio()?.context else return
-    if context.state != :running { resume(context) }
-  }
-
   fn sing(self, duet: Duet?) {
     if duet is some(both) { sing_duet(both) } else { stop_singing() }
     set_flow(duet?.flow else 0.0)

@@ -1,0 +1,13 @@
+header { display: flex; align-items: center; justify-content: end; gap: 0.25rem; padding: 0.6rem 1.25rem }
+
+.title { margin-right: auto; font: 1.2rem var(--font-heading) }
+.title em { color: var(--gold) }
+
+button { font-size: 0.9rem; color: var(--dim) }
+button[aria-pressed=true] { color: var(--gold) }
+
+@media (max-width: 40rem) {
+  header { justify-content: center; gap: 0; padding: 0.4rem 0 }
+  button { padding-inline: 0.6rem; font-size: 0.85rem }
+  .title { display: none }
+}
