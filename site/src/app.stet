@@ -2,8 +2,10 @@
 import site
 import ./bench { Bench }
 import ./cupboard { Cupboard, RandomCupboard }
+import ./finale { Finale }
 import ./game
 import ./glassware
+import ./recital
 import ./speaker { Duet, Speaker }
 import ./top_bar { TopBar }
 import ./web_speaker { WebSpeaker }
@@ -42,13 +44,21 @@ task watch_visibility {
   }
 }
 
+fn key_down(event: KeyEvent) {
+  match game.screen {
+    :bench => bench.key_down(event)
+    :welcome | :finale => recital.key_down(event)
+  }
+}
+
 view Page() {
-  <main class="dark" on.keydown={bench.key_down(event)} on.keyup={bench.key_up(event)}>
+  <main class="dark" on.keydown={key_down(event)} on.keyup={bench.key_up(event)}>
     <glassware.Gradients/>
     <TopBar/>
     match game.screen {
       :welcome => <Welcome/>
       :bench => <Bench/>
+      :finale => <Finale/>
     }
   </main>
 }

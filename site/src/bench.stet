@@ -3,6 +3,7 @@ import icons { Icon }
 import ./game
 import ./glass { Glass }
 import ./jug
+import ./recital
 import ./scale { glass_count, tuning_order }
 import ./stage { Stage }
 import ./top_bar
@@ -87,22 +88,29 @@ view PourButton() {
   </button>
 }
 
+fn go_on() {
+  if game.set.is_complete() {
+    game.finish()
+    recital.play(:own_set)
+  } else {
+    game.move_on()
+  }
+}
+
 view NextButton() {
   <button
     class="grand"
     disabled={game.settle.running}
     autofocus={not game.settle.running}
-    on.click={game.move_on()}
+    on.click={go_on()}
   >
-    "Next glass"
+    if game.set.is_complete() { "Hear them play" } else { "Next glass" }
     <Icon name={icons.arrow_right}/>
   </button>
 }
 
 // Space pours wherever the focus is. The page hears keys, since the bench may not have the focus.
 pub fn key_down(event: KeyEvent) {
-  if game.screen != :bench { return }
-
   // A key that's still down from the last button mustn't press the next one.
   if event.repeat and event.key is " " | "Enter" {
     event.prevent_default()

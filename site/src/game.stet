@@ -4,7 +4,7 @@ import ./glass { Glass }
 import ./glass_set { GlassSet }
 import ./jug
 
-pub type Screen = welcome | bench
+pub type Screen = welcome | bench | finale
 
 // Only the pointer or the key that began a pour can end it by letting go.
 pub type Grip = pointer(id: Int) | key(name: Text)
@@ -34,6 +34,8 @@ pub fn start() {
 }
 
 pub fn leave() { @screen = :welcome }
+
+pub fn finish() { @screen = :finale }
 
 pub fn move_on() {
   @was_too_brief = false

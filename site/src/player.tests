@@ -27,6 +27,21 @@ pub fn pour_for(tab: BrowserTab, time: Duration) {
   wait(600ms)
 }
 
+// Each pour is let go this many milliseconds late.
+pub fn play_through(lateness: [Int]) -> BrowserTab {
+  tab = start_game()
+  for turn, late in lateness {
+    pour_for(tab, true_hold + Duration.from_ms(late))
+    tab.click(if turn < 7 { "Next glass" } else { "Hear them play" })
+  }
+
+  tab
+}
+
+// Do is 6.989 cents flat, Fa 5.760 sharp, Mi 20.469 flat and Sol 3.136 sharp, each of its
+// reference.
+pub const uneven_pours = [1000, 0, -800, 0, 3000, 0, -400, 0]
+
 pub fn caption(tab: BrowserTab) -> List<Text> { tab.texts(css(".caption > *")) }
 
 // A test reads what was sounded from the port's calls.
@@ -34,5 +49,6 @@ pub data QuietSpeaker {}
 
 pub QuietSpeaker is Speaker {
   fn sing(self, _duet: Duet?) {}
+  fn ring(self, _hertz: F64, _seconds: F64, _loudness: F64) {}
   fn set_muted(self, _is_muted: Bool) {}
 }

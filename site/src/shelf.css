@@ -5,7 +5,8 @@
   max-width: min(66rem, 150dvh);
 }
 
-.place { display: grid; justify-items: center; text-align: center }
+.place { display: grid; justify-items: center; padding: 0 0 0.3rem; border-radius: 1rem; text-align: center }
+.place:hover { background: radial-gradient(closest-side, hsl(var(--hue) 80% 70% / 0.14), transparent) }
 .place svg { width: 100%; overflow: visible }
 .name { font: italic 1.15rem var(--font-heading); color: hsl(var(--hue) 70% 82%) }
 

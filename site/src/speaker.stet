@@ -12,6 +12,9 @@ pub data Duet { reference: Voice, own: Voice, flow: F64 }
 pub port Speaker {
   // Keeps two glasses singing until the next call. None stops them.
   sing(duet: Duet?)
+
+  // Sounds one note of a tune. Its loudness is from 0 to 1.
+  ring(hertz: F64, seconds: F64, loudness: F64)
   set_muted(is_muted: Bool)
 }
 

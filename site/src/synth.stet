@@ -76,6 +76,40 @@ pub fn Singers.stop(self) {
   @own.stop()
 }
 
+// The strength of each harmonic in a note of a tune. The upper ones make a sour chord throb.
+const timbre = [0.15, 0.035, 0.016, 0.008, 0.004]
+
+// A note swells as the finger takes hold, and rings on after it lifts.
+pub fn ring(output: AudioNode, hertz: F64, seconds: F64, loudness: F64) {
+  lifts_at = output.context.current_time + seconds
+  for i, strength in timbre {
+    tone = Tone(output, hertz * F64(i + 1))
+    tone.swell_to(strength * loudness, 0.09)
+    tone.volume.gain.set_target_at_time(0, lifts_at, 0.16)
+    tone.oscillator.stop(lifts_at + 1.5)
+  }
+}
+
+// What's played into this gets a room's echo, and is kept from clipping when many glasses ring.
+// A pour doesn't use it, since an echo of the pitch that has just gone by would blur the throb.
+pub fn hall(output: AudioNode) -> AudioNode {
+  context = output.context
+  limiter = DynamicsCompressorNode(context, threshold: -8, knee: 6, ratio: 20)
+  limiter.connect(GainNode(context, gain: 0.8)).connect(output)
+  input = GainNode(context)
+  input.connect(limiter)
+  echo = ConvolverNode(context, buffer: dying_noise(context))
+  input.connect(echo).connect(GainNode(context, gain: 0.5)).connect(limiter)
+  input
+}
+
+fn dying_noise(context: BaseAudioContext) -> AudioBuffer {
+  count = sample_count(context, 2.4)
+  var rng = random.new(2)
+  samples = List.filled_by(count, i => (rng.float() - 0.5) * (-7.0 * F64(i) / F64(count)).exp())
+  buffer_of(context, samples)
+}
+
 // The sound of running water, which is silent until its gain is raised.
 pub fn trickle(output: AudioNode) -> GainNode {
   context = output.context

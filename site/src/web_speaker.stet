@@ -3,7 +3,7 @@ import browser
 import ./speaker { Duet, Speaker }
 import ./synth { Singers }
 
-data Studio { context: AudioContext, master: GainNode, trickle: GainNode }
+data Studio { context: AudioContext, master: GainNode, hall: AudioNode, trickle: GainNode }
 
 var studio: Studio? = none
 var singers: Singers? = none
@@ -16,7 +16,7 @@ fn open_studio() -> Studio? {
     context = AudioContext()
     master = GainNode(context, gain: @volume)
     master.connect(context.destination)
-    @studio = Studio { context, master, trickle: synth.trickle(master) }
+    @studio = Studio { context, master, hall: synth.hall(master), trickle: synth.trickle(master) }
   }
 
   if @studio?.context is some(context) and context.state != :running { resume(context) }
@@ -61,6 +61,11 @@ pub WebSpeaker is Speaker {
   fn sing(self, duet: Duet?) {
     if duet is some(both) { sing_duet(both) } else { stop_singing() }
     set_flow(duet?.flow else 0.0)
+  }
+
+  fn ring(self, hertz: F64, seconds: F64, loudness: F64) {
+    hall = open_studio()?.hall else return
+    synth.ring(hall, hertz, seconds, loudness)
   }
 
   fn set_muted(self, is_muted: Bool) {

@@ -1,6 +1,5 @@
 // The first screen.
 import ./game
-import ./glass_set
 import ./shelf { Shelf }
 
 pub view Welcome() {
@@ -9,7 +8,7 @@ pub view Welcome() {
       <h1>"Pour Until It " <em>"Sings"</em></h1>
       <p>"Tune eight wineglasses with a jug of water and your ears, then hear them play."</p>
     </hgroup>
-    <Shelf set={glass_set.flawless()}/>
+    <Shelf/>
     <div class="buttons">
       <button class="primary grand" on.click={game.start()}>"Start tuning"</button>
     </div>

@@ -31,3 +31,11 @@ pub fn outcome(glass: Glass) -> Text {
   if glass.points() >= 97 { return "{measure}." }
   "{measure}: you let go {if glass.slip() > 0 { "early" } else { "late" }}."
 }
+
+pub table rank(score: Int) -> Str {
+  770..=800 => "Fit for a concert hall"
+  720..=769 => "Fit for a candlelit salon"
+  620..=719 => "Fit for a dinner party"
+  400..=619 => "Fit for a late-night tavern"
+  else      => "Fit for a haunted house"
+}

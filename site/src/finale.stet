@@ -1,0 +1,55 @@
+// The last screen, where the finished set plays.
+import icons { Icon }
+import ./game
+import ./glass { full_marks }
+import ./recital { Players }
+import ./scale { glass_count }
+import ./shelf { Shelf }
+import ./tunes { Tune }
+import ./wording
+
+pub view Finale() {
+  <section class="screen">
+    <hgroup>
+      <h1>{wording.rank(game.set.score())}</h1>
+      <p class="score"><b>"{game.set.score()}"</b> " of {full_marks * glass_count} points"</p>
+    </hgroup>
+    <Shelf/>
+    <Programme/>
+    <div class="buttons">
+      <button class="primary grand" on.click={game.start()}>"Tune a new set"</button>
+    </div>
+  </section>
+}
+
+view Programme() {
+  <div class="programme">
+    <p role="status">
+      match recital.playing {
+        some(:own_set) => "These are the very pitches that were poured."
+        some(:perfect_set) => "For comparison, this is another set, in perfect tune."
+        none => "Touch a glass to play it, or use the keys 1 to 8."
+      }
+    </p>
+    <div class="buttons">
+      <div class="segmented" role="group" aria-label="Tune">
+        for tune in Tune.all {
+          <button aria-pressed={tune == recital.tune} on.click={recital.choose(tune)}>
+            {tune.title}
+          </button>
+        }
+      </div>
+      <PlayButton players={:own_set} label="Play this set"/>
+      <PlayButton players={:perfect_set} label="Play a perfect set"/>
+    </div>
+  </div>
+}
+
+view PlayButton(players: Players, label: Str) {
+  live is_playing = recital.playing == players
+
+  <button class="play" on.click={if @is_playing { recital.stop() } else { recital.play(players) }}>
+    <Icon name={if @is_playing { icons.square } else { icons.play }}/>
+    if @is_playing { "Stop" } else { {label} }
+  </button>
+}

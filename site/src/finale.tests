@@ -1,0 +1,70 @@
+import test_tabs { css, open_tab, wait }
+import ./cupboard { Cupboard }
+import ./player { KnownCupboard, QuietSpeaker, caption, play_through, uneven_pours }
+import ./speaker { Speaker }
+
+with test_tabs, Cupboard = KnownCupboard {}, Speaker = QuietSpeaker {}
+
+// The frequencies that have rung, after the first `skipped`. A melody is louder than its harmony.
+fn heard(skipped: Int = 0, melody_only: Bool = false) -> List<F64> {
+  Speaker.ring.calls[skipped..]
+    .filter(call => call.args.loudness == 1.0 or not melody_only)
+    .map(call => call.args.hertz.round_to(2))
+}
+
+// Joy to the World opens with the whole scale, from the top.
+const uneven_scale = [764.91, 711.03, 639.55, 569.86, 511.64, 474.02, 427.39, 382.45]
+const pure_scale = [768.0, 720.0, 640.0, 576.0, 512.0, 480.0, 432.0, 384.0]
+
+test "the closing tune starts by itself, and plays only the pitches that were poured" {
+  tab = play_through(uneven_pours)
+  expect tab.texts(css("hgroup > *")) == ["Fit for a candlelit salon", "730 of 800 points"]
+  expect Speaker.sing.calls.last()?.args.duet is none
+  wait(40s)
+  expect heard(melody_only: true)[..8] == uneven_scale
+  expect heard().all(hertz => uneven_scale.has(hertz))
+  expect tab.is_visible("Play this set") and tab.count(css(".singing")) == 0
+}
+
+test "the perfect set plays only when it's asked for, and then the player's glasses come back" {
+  tab = play_through(uneven_pours)
+  tab.click("Play a perfect set")
+  wait(6s)
+  expect heard(melody_only: true)[..8] == pure_scale
+  expect tab.is_visible("For comparison, this is another set, in perfect tune.")
+  tab.click("Stop")
+  so_far = heard().size
+  wait(5s)
+  tab.click("Play Mi")
+  expect heard(skipped: so_far) == [474.02]
+}
+
+test "choosing another tune plays it from its start, in place of the first" {
+  tab = play_through(uneven_pours)
+  wait(2s)
+  so_far = heard().size
+  tab.click("Twinkle, Twinkle")
+  wait(3s)
+  expect heard(skipped: so_far, melody_only: true) == [382.45, 382.45, 569.86, 569.86, 639.55]
+  expect tab.texts(css(".place:has(.singing)")) == ["Fa", "La"]
+}
+
+test "a new set stops the tune, and starts from nothing" {
+  tab = play_through(uneven_pours)
+  wait(2s)
+  tab.click("Tune a new set")
+  so_far = heard().size
+  wait(5s)
+  tab.press("1")
+  expect heard().size == so_far
+  expect caption(tab)[0] == "Glass 1 of 8, the burgundy glass"
+  expect tab.texts(css(".progress b")) == List.filled(8, "·")
+}
+
+test "the glasses on the first screen play by click and by key" {
+  tab = open_tab("/")
+  tab.click("Play Sol")
+  for key in ["1", "8", "0", "9", "x", "ctrl+2"] { tab.press(key) }
+  expect heard() == [576.0, 384.0, 768.0]
+  expect tab.texts(css(".place:has(.singing)")) == ["Do", "Sol", "High Do"]
+}

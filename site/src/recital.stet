@@ -1,0 +1,71 @@
+// Playing the glasses, by hand or in a tune.
+import ./game
+import ./glass_set
+import ./scale { Note, hertz }
+import ./speaker { Speaker }
+import ./tunes { Tune }
+
+// The perfect set is only there to compare with, and plays only when it's asked for.
+pub type Players = own_set | perfect_set
+
+pub var tune = Tune.joy
+pub var playing: Players? = none
+
+const perfect_set = glass_set.flawless()
+
+// The glasses on the shelf are always the ones that are heard.
+pub live set = if game.screen == :finale and @playing != :perfect_set {
+  game.set
+} else {
+  perfect_set
+}
+
+pub fn play(players: Players) { @playing = players }
+
+pub fn stop() { @playing = none }
+
+pub fn choose(chosen: Tune) {
+  @tune = chosen
+  @playing = @playing else :own_set
+}
+
+task perform {
+  run while @playing is not none
+  restart on @tune, @playing
+
+  await sleep(600ms)
+  for chord in @tune.chords() {
+    length = Duration.from_ms(@tune.beat * chord.beats)
+    for part, note in chord.notes {
+      ring(note, length, if part == 0 { 1.0 } else { 0.5 })
+    }
+
+    await sleep(length)
+  }
+
+  stop()
+}
+
+task stop_on_leaving {
+  restart on game.screen
+
+  if game.screen != :finale { stop() }
+}
+
+pub fn touch(note: Note) { ring(note, 700ms, 1.0) }
+
+// This runs for as long as the glass is lit, which ends early so that a repeated note shows.
+pub action ring(note: Note, length: Duration, loudness: F64) {
+  restart if running for note
+
+  pitch = tunes.pitch_on(@set, note) else return
+  Speaker.ring(hertz(pitch), F64(length.ms()) / 1000.0, loudness)
+  await sleep(length - 80ms)
+}
+
+// The keys 1 to 8 play the scale.
+pub fn key_down(event: KeyEvent) {
+  if event.repeat or event.ctrl or event.meta or event.alt { return }
+  degree = event.key.to_int() else return
+  if Note.all.get(degree - 1) is some(note) { touch(note) }
+}
