@@ -13,6 +13,18 @@
   --font-heading: "Iowan Old Style", "Palatino Linotype", Palatino, Georgia, "Liberation Serif", serif;
 }
 
+/* The look's grays give way to night blues. */
+main.dark {
+  --background: var(--night);
+  --popover: #171d38;
+  --card: #171d38;
+  --secondary: #262e52;
+  --muted: #1a2140;
+  --accent: #323b66;
+  --border: var(--line);
+  --muted-foreground: var(--dim);
+}
+
 main {
   display: flex;
   flex-direction: column;
@@ -43,6 +55,11 @@ hgroup p { font-size: 1.1rem; color: var(--dim) }
 .caption h2 { font-size: 1.5rem; line-height: 1.4 }
 .caption em { color: var(--gold) }
 .caption p { color: var(--dim) }
+
+@media (max-width: 40rem) {
+  .caption { min-height: 5.4rem }
+  .caption h2 { font-size: 1.35rem }
+}
 
 .buttons { display: flex; flex-wrap: wrap; justify-content: center; gap: 0.75rem }
 

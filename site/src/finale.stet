@@ -3,6 +3,7 @@ import icons { Icon }
 import ./game
 import ./glass { full_marks }
 import ./recital { Players }
+import ./report { Report }
 import ./scale { glass_count }
 import ./shelf { Shelf }
 import ./tunes { Tune }
@@ -16,6 +17,7 @@ pub view Finale() {
     </hgroup>
     <Shelf/>
     <Programme/>
+    <Report glasses={game.set.finished}/>
     <div class="buttons">
       <button class="primary grand" on.click={game.start()}>"Tune a new set"</button>
     </div>

@@ -15,6 +15,11 @@ pub fn sharp_or_flat(offset: Pitch) -> Text {
   "{cents(offset)} cents {if offset > 0 { "sharp" } else { "flat" }}"
 }
 
+pub fn signed(offset: Pitch) -> Text {
+  if is_too_small_to_show(offset) { return "0.0" }
+  "{if offset > 0 { "+" } else { "−" }}{cents(offset)}"
+}
+
 pub table verdict(points: Int) -> Str {
   97..=100 => "It sings!"
   90..=96  => "Sweet."
@@ -38,4 +43,21 @@ pub table rank(score: Int) -> Str {
   620..=719 => "Fit for a dinner party"
   400..=619 => "Fit for a late-night tavern"
   else      => "Fit for a haunted house"
+}
+
+// Names the worst pour, and the glass that ended up furthest out. They're often not the same one.
+pub fn story(glasses: [Glass]) -> Text {
+  worst = glasses.max_by(glass => glass.slip().abs()) else return ""
+  furthest = glasses.max_by(glass => glass.drift().abs()) else return ""
+  if is_too_small_to_show(furthest.drift()) { return "It didn't. Every glass is dead true." }
+
+  heirs = glasses.size - 1 - (glasses.find(worst) else panic("it came from this list"))
+  legacy = match heirs {
+    0 => "and no glass came after it"
+    1 => "which the last glass inherited"
+    else => "which the {heirs} glasses after it inherited"
+  }
+
+  "The biggest slip was {worst.note.label}, {sharp_or_flat(worst.slip())}, {legacy}. "
+    + "{furthest.note.label} ended up furthest from the pure scale, {sharp_or_flat(furthest.drift())}."
 }

@@ -1,3 +1,6 @@
+import ./glass_set { Pour }
+import ./jug { Water }
+
 expect [5760, -5840, 100, 99, -99, 0, -120_000].map(sharp_or_flat) == [
   "5.7 cents sharp", "5.8 cents flat", "0.1 cents sharp", "dead true", "dead true", "dead true",
   "120.0 cents flat",
@@ -7,3 +10,21 @@ expect [100, 97, 96, 90, 89, 75, 74, 40, 39, 0].map(points => "{verdict(points)}
   "It sings!", "It sings!", "Sweet.", "Sweet.", "A gentle waver.", "A gentle waver.",
   "A little sour.", "A little sour.", "Ouch.", "Ouch.",
 ]
+
+expect [5760, -5840, -99].map(signed) == ["+5.7", "−5.8", "0.0"]
+
+fn story_of(waters: [Water]) -> Text {
+  story(glass_set.poured(waters.map(water => Pour { true_after: 8400, water })).finished)
+}
+
+test "the story tells the worst pour from the glass that's furthest out" {
+  expect story_of([72_500, 70_000, 72_000])
+    == "The biggest slip was Do, 6.9 cents flat, which the 2 glasses after it inherited. "
+      + "Fa ended up furthest from the pure scale, 12.8 cents flat."
+}
+
+test "the story has words for a late slip, and for none" {
+  expect story_of([70_000, 70_000, 68_000]).contains("5.7 cents sharp, and no glass came after it.")
+  expect story_of([72_500, 70_000]).contains("which the last glass inherited.")
+  expect story_of([70_000, 70_000]) == "It didn't. Every glass is dead true."
+}

@@ -1,0 +1,47 @@
+import test_tabs { BrowserTab, css }
+import ./cupboard { Cupboard }
+import ./player { KnownCupboard, QuietSpeaker, play_through, uneven_pours }
+import ./speaker { Speaker }
+
+with test_tabs, Cupboard = KnownCupboard {}, Speaker = QuietSpeaker {}
+
+test "the table charges each slip once, and carries it on as drift" {
+  tab = play_through(uneven_pours)
+  expect tab.texts(css("tbody tr")) == [
+    "Do in unison with the maker's glass −6.9 −6.9 87",
+    "High Do an octave above Do 0.0 −6.9 100",
+    "Fa a fifth below High Do +5.7 −1.2 89",
+    "La a major third above Fa 0.0 −1.2 100",
+    "Mi a fourth below La −20.4 −21.6 60",
+    "Ti a fifth above Mi 0.0 −21.6 100",
+    "Sol a major third below Ti +3.1 −18.5 94",
+    "Re a fourth below Sol 0.0 −18.5 100",
+  ]
+  expect tab.has_text(css(".story"), "Mi, 20.4 cents flat, which the 3 glasses after it inherited")
+}
+
+fn chart_values(tab: BrowserTab, part: Str, attribute: Str) -> List<Text> {
+  List.filled_by(8, turn => {
+    tab.attribute(css(".step:nth-of-type({turn + 1}) {part}"), attribute) else "missing"
+  })
+}
+
+// The plot runs from 5 cents sharp at y = 40 to 21.698 flat at y = 200.
+test "the chart draws each slip from what was inherited to where the glass ended up" {
+  tab = play_through(uneven_pours)
+  ends: List<Text> = ["111.8", "111.8", "77.3", "77.3", "200", "200", "181.2", "181.2"]
+  starts: List<Text> = ["70", "111.8", "111.8", "77.3", "77.3", "200", "200", "181.2"]
+  expect tab.attribute(css(".pure"), "y1") == "70"
+  expect chart_values(tab, "circle", "cy") == ends and chart_values(tab, ".slip", "y2") == ends
+  expect chart_values(tab, ".slip", "y1") == starts
+  expect chart_values(tab, ".inherited", "y1") == starts
+  expect tab.texts(css(".step .name")) == ["Do", "High Do", "Fa", "La", "Mi", "Ti", "Sol", "Re"]
+  expect tab.texts(css(".step .drift"))
+    == ["−6.9", "−6.9", "−1.2", "−1.2", "−21.6", "−21.6", "−18.5", "−18.5"]
+}
+
+test "a flawless set has a level chart" {
+  tab = play_through(List.filled(8, 0))
+  expect chart_values(tab, "circle", "cy") == List.filled(8, "120")
+  expect tab.texts(css("h1, .score")) == ["Fit for a concert hall", "800 of 800 points"]
+}
