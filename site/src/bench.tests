@@ -25,7 +25,7 @@ test "letting go early leaves a glass sharp, and late leaves it flat" {
   )
   tab = start_game()
   pour_for(tab, hold)
-  expect caption(tab) == ["A gentle waver. 87 points", expected]
+  expect caption(tab) == ["A gentle waver. 73 points", expected]
 }
 
 test "a true pour after a bad one still earns full marks" {
@@ -34,7 +34,7 @@ test "a true pour after a bad one still earns full marks" {
   tab.click("Next glass")
   pour_for(tab, true_hold)
   expect caption(tab) == ["It sings! 100 points", "High Do is dead true."]
-  expect tab.texts(css(".progress b")) == ["87", "100", "·", "·", "·", "·", "·", "·"]
+  expect tab.texts(css(".progress b")) == ["73", "100", "·", "·", "·", "·", "·", "·"]
   expect tab.texts(css("[aria-current=step] span")) == ["High Do"]
 }
 
@@ -53,7 +53,7 @@ test "a poured glass takes no more water" {
   tab.click(css("h1"))
   pour_for(tab, 1s)
   expect tab.attribute(css(".own .water"), "d") == water
-  expect caption(tab)[0] == "A gentle waver. 87 points"
+  expect caption(tab)[0] == "A gentle waver. 73 points"
 }
 
 test "the jug stops at the brim" {

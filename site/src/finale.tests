@@ -18,7 +18,7 @@ const pure_scale = [768.0, 720.0, 640.0, 576.0, 512.0, 480.0, 432.0, 384.0]
 
 test "the closing tune starts by itself, and plays only the pitches that were poured" {
   tab = play_through(uneven_pours)
-  expect tab.texts(css("h1, .score")) == ["Fit for a candlelit salon", "730 of 800 points"]
+  expect tab.texts(css("h1, .score")) == ["Fit for a candlelit salon", "657 of 800 points"]
   expect Speaker.sing.calls.last()?.args.duet is none
   wait(40s)
   expect heard(melody_only: true)[..8] == uneven_scale

@@ -33,8 +33,8 @@ claim every a: Note {
 fn Shape.lowering(self, water: Water) -> Pitch { water * 3 / 2 + water * water / @stiffness }
 
 // How long a hold brings a glass true. It's drawn afresh for each glass, so counting doesn't help.
-pub const earliest_true = 6000
-pub const latest_true = 12_000
+pub const earliest_true = 5500
+pub const latest_true = 14_500
 pub type TrueTime = Int where earliest_true <= it <= latest_true
 
 // `reference` is the pitch that the glass before this one really has.
@@ -63,17 +63,17 @@ pub fn Glass.throb_rate(self) -> F64 { @note.interval.throb_rate(@reference, @pi
 
 pub const full_marks = 100
 
-// A pour loses a point for each half cent, so there's nothing left halfway to the next semitone.
+// A pour loses a point for each quarter of a cent, so nothing is left at 25 cents.
 pub fn Glass.points(self) -> Int {
   spec miss = (@pitch() - @reference - @note.interval.step).abs()
   claim 0 <= result <= 100
   claim if result > 0 {
-    (100 - result) * 500 <= miss < (101 - result) * 500
+    (100 - result) * 250 <= miss < (101 - result) * 250
   } else {
-    miss >= 50_000
+    miss >= 25_000
   }
 
-  max(0, full_marks - @slip().abs() * 2 / cent)
+  max(0, full_marks - @slip().abs() * 4 / cent)
 }
 
 pub proof fn more_water_lowers_the_pitch(glass: Glass, more: Water) {
@@ -90,5 +90,5 @@ pub proof fn mistakes_are_charged_once(glass: Glass, other_reference: Pitch) {
 pub proof fn every_glass_can_come_true(glass: Glass) {
   claim Glass { ..glass, water: jug.water_after(glass.true_after) }.points() == 100
   claim Glass { ..glass, water: 0 }.slip() > 100 * cent
-  claim Glass { ..glass, water: brim }.slip() < -50 * cent
+  claim Glass { ..glass, water: brim }.slip() < -35 * cent
 }

@@ -1,5 +1,3 @@
-import ./scale { cent }
-
 fn pour_late_by(lateness: Int) -> Pour {
   Pour { true_after: 8400, water: jug.water_after(8400 + lateness) }
 }
@@ -13,9 +11,9 @@ test "eight true pours make the pure scale" {
 test "one bad pour is charged once, and every later glass inherits it" {
   // The third glass is the tulip, which 2,000 parts too many leave 5.84 cents flat.
   set = poured([0, 0, 800, 0, 0, 0, 0, 0].map(pour_late_by))
-  expect set.finished.map(glass => glass.points()) == [100, 100, 89, 100, 100, 100, 100, 100]
+  expect set.finished.map(glass => glass.points()) == [100, 100, 77, 100, 100, 100, 100, 100]
   expect set.finished.map(glass => glass.drift()) == [0, 0] + List.filled(6, -5840)
-  expect set.score() == 789
+  expect set.score() == 777
 }
 
 test "a finished glass takes no second pour" {
@@ -40,10 +38,10 @@ test "there's no ninth glass" {
 
 test "even the worst sets can be heard" {
   water: Water = each(1, jug.brim)
-  true_after: TrueTime = each(6000, 12_000)
+  true_after: TrueTime = each(5500, 14_500)
   for glass in poured(List.filled(8, Pour { true_after, water })).finished {
     expect 200.0 < scale.hertz(glass.pitch()) < 1500.0
-    expect glass.slip().abs() > 50 * cent
+    expect glass.points() == 0
   }
 }
 

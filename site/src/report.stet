@@ -41,7 +41,7 @@ pub view Report(glasses: [Glass]) {
     <data_table.Table table={@table} label="The eight pours" cards={false}/>
     <small>
       "Slip and drift are in cents, and a hundred cents make a semitone. "
-      "A pour loses a point for each half cent of its own slip, and nothing for what it inherits."
+      "A pour loses a point for each quarter cent of its own slip, and nothing for what it inherits."
     </small>
   </section>
 }

@@ -8,13 +8,13 @@ with test_tabs, Cupboard = KnownCupboard {}, Speaker = QuietSpeaker {}
 test "the table charges each slip once, and carries it on as drift" {
   tab = play_through(uneven_pours)
   expect tab.texts(css("tbody tr")) == [
-    "Do in unison with the maker's glass −6.9 −6.9 87",
+    "Do in unison with the maker's glass −6.9 −6.9 73",
     "High Do an octave above Do 0.0 −6.9 100",
-    "Fa a fifth below High Do +5.7 −1.2 89",
+    "Fa a fifth below High Do +5.7 −1.2 77",
     "La a major third above Fa 0.0 −1.2 100",
-    "Mi a fourth below La −20.4 −21.6 60",
+    "Mi a fourth below La −20.4 −21.6 19",
     "Ti a fifth above Mi 0.0 −21.6 100",
-    "Sol a major third below Ti +3.1 −18.5 94",
+    "Sol a major third below Ti +3.1 −18.5 88",
     "Re a fourth below Sol 0.0 −18.5 100",
   ]
   expect tab.has_text(css(".story"), "Mi, 20.4 cents flat, which the 3 glasses after it inherited")

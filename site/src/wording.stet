@@ -2,7 +2,7 @@
 import ./glass { Glass }
 import ./scale { Pitch, cent }
 
-// A size in cents, cut to tenths. Rounding up could show a miss that the points don't charge for.
+// A size in cents, cut to tenths, so that a miss is never made to look worse than it was.
 fn cents(offset: Pitch) -> Text {
   tenths = offset.abs() * 10 / cent
   "{tenths / 10}.{tenths % 10}"
@@ -21,10 +21,10 @@ pub fn signed(offset: Pitch) -> Text {
 }
 
 pub table verdict(points: Int) -> Str {
-  97..=100 => "It sings!"
-  90..=96  => "Sweet."
-  75..=89  => "A gentle waver."
-  40..=74  => "A little sour."
+  94..=100 => "It sings!"
+  84..=93  => "Sweet."
+  60..=83  => "A gentle waver."
+  20..=59  => "A little sour."
   else     => "Ouch."
 }
 
@@ -33,15 +33,15 @@ pub fn reference_name(reference: Glass?) -> Text { reference?.note.label else "t
 // What became of a pour, and which way to lean next time.
 pub fn outcome(glass: Glass) -> Text {
   measure = "{glass.note.label} is {sharp_or_flat(glass.slip())}"
-  if glass.points() >= 97 { return "{measure}." }
+  if glass.points() >= 94 { return "{measure}." }
   "{measure}: you let go {if glass.slip() > 0 { "early" } else { "late" }}."
 }
 
 pub table rank(score: Int) -> Str {
-  770..=800 => "Fit for a concert hall"
-  720..=769 => "Fit for a candlelit salon"
-  620..=719 => "Fit for a dinner party"
-  400..=619 => "Fit for a late-night tavern"
+  740..=800 => "Fit for a concert hall"
+  650..=739 => "Fit for a candlelit salon"
+  520..=649 => "Fit for a dinner party"
+  320..=519 => "Fit for a late-night tavern"
   else      => "Fit for a haunted house"
 }
 

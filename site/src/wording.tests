@@ -6,7 +6,7 @@ expect [5760, -5840, 100, 99, -99, 0, -120_000].map(sharp_or_flat) == [
   "120.0 cents flat",
 ]
 
-expect [100, 97, 96, 90, 89, 75, 74, 40, 39, 0].map(points => "{verdict(points)}") == [
+expect [100, 94, 93, 84, 83, 60, 59, 20, 19, 0].map(points => "{verdict(points)}") == [
   "It sings!", "It sings!", "Sweet.", "Sweet.", "A gentle waver.", "A gentle waver.",
   "A little sour.", "A little sour.", "Ouch.", "Ouch.",
 ]
