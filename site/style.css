@@ -51,6 +51,10 @@ hgroup p { font-size: 1.1rem; color: var(--dim) }
   padding: 0.5rem 1rem 2rem;
 }
 
+/* A screen with a stage on it fits the window. A long press there mustn't select its words. */
+.fitted { gap: 0.75rem; user-select: none; -webkit-user-select: none }
+.fitted h1 { font-size: clamp(1.4rem, 3.4vw, 2.1rem) }
+
 .caption { position: relative; min-height: 4.2rem; text-align: center; text-wrap: balance }
 .caption h2 { font-size: 1.5rem; line-height: 1.4 }
 .caption em { color: var(--gold) }
@@ -68,8 +72,12 @@ button.grand {
   min-width: min(17rem, 80vw);
   min-height: 3.4rem;
   border-radius: 2rem;
+  padding-inline: 1.5rem;
   font-size: 1.1rem;
 }
+
+.buttons .grand { min-width: min(15rem, 42vw) }
+.buttons .lesser { min-width: 0 }
 
 /* They're a harlequin set, with a color for each note. */
 .note-do { --hue: 350 }

@@ -5,6 +5,7 @@ import ./cupboard { Cupboard, RandomCupboard }
 import ./finale { Finale }
 import ./game
 import ./glassware
+import ./lesson { Lesson }
 import ./recital
 import ./speaker { Duet, Speaker }
 import ./top_bar { TopBar }
@@ -20,7 +21,8 @@ var is_in_view = Window.is_visible()
 
 live duet: Duet? = match game.screen {
   :bench => game.glass.map(glass => speaker.duet(glass, game.held_for))
-  else => none
+  :lesson => speaker.duet(lesson.glass, lesson.held_for)
+  :welcome | :finale => none
 }
 
 live is_muted = not (top_bar.is_sound_on and @is_in_view)
@@ -48,6 +50,7 @@ fn key_down(event: KeyEvent) {
   match game.screen {
     :bench => bench.key_down(event)
     :welcome | :finale => recital.key_down(event)
+    :lesson => {}
   }
 }
 
@@ -57,6 +60,7 @@ view Page() {
     <TopBar/>
     match game.screen {
       :welcome => <Welcome/>
+      :lesson => <Lesson/>
       :bench => <Bench/>
       :finale => <Finale/>
     }

@@ -1,6 +1,3 @@
-.bench { gap: 0.75rem; user-select: none; -webkit-user-select: none }
-
-h1 { font-size: clamp(1.4rem, 3.4vw, 2.1rem) }
 h1 em { color: hsl(var(--hue) 85% 78%) }
 
 .progress { display: flex; justify-content: center; margin: 0.2rem 0 0; padding: 0; list-style: none }

@@ -12,7 +12,7 @@ import ./wording
 pub view Bench() {
   glass = game.glass else return
 
-  <section class="screen bench">
+  <section class="screen fitted">
     <hgroup>
       <h1>
         "Tune " <em class="note-{glass.note.name}">{glass.note.label}</em>

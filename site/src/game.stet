@@ -4,7 +4,7 @@ import ./glass { Glass }
 import ./glass_set { GlassSet }
 import ./jug
 
-pub type Screen = welcome | bench | finale
+pub type Screen = welcome | lesson | bench | finale
 
 // Only the pointer or the key that began a pour can end it by letting go.
 pub type Grip = pointer(id: Int) | key(name: Text)
@@ -32,6 +32,8 @@ pub fn start() {
   @screen = :bench
   move_on()
 }
+
+pub fn open_lesson() { @screen = :lesson }
 
 pub fn leave() { @screen = :welcome }
 

@@ -6,11 +6,14 @@ pub view Welcome() {
   <section class="screen">
     <hgroup>
       <h1>"Pour Until It " <em>"Sings"</em></h1>
-      <p>"Tune eight wineglasses with a jug of water and your ears, then hear them play."</p>
+      <p>
+        "Tune eight wineglasses with a jug of water and your ears, then hear them play. Turn your sound on."
+      </p>
     </hgroup>
     <Shelf/>
     <div class="buttons">
       <button class="primary grand" on.click={game.start()}>"Start tuning"</button>
+      <button class="grand lesser" on.click={game.open_lesson()}>"Show me how"</button>
     </div>
     <ol class="how">
       <li>

@@ -1,0 +1,39 @@
+import test_tabs { BrowserTab, css, open_tab, wait }
+import ./player { QuietSpeaker, caption }
+import ./speaker { Speaker }
+
+with test_tabs, Speaker = QuietSpeaker {}
+
+fn open_lesson() -> BrowserTab {
+  tab = open_tab("/")
+  tab.set_frame_rate(5)
+  tab.click("Show me how")
+  tab
+}
+
+test "the lesson pours a glass until it's true, and can be heard again" {
+  tab = open_lesson()
+
+  // The dry glass is 175.236 cents sharp of 384 Hz, which is 424.9 Hz.
+  expect tab.texts(css(".rate")) == ["40.9 throbs a second"]
+  wait(10s)
+  expect caption(tab)[0] == "The throb slows" and tab.count(css(".stream")) == 1
+  wait(10s)
+  expect caption(tab)[0] == "Still. Let go!" and tab.count(css(".stream")) == 0
+  expect tab.texts(css(".rate")) == ["0.0 throbs a second"]
+  expect Speaker.sing.calls.last()?.args.duet?.own.hertz == 384.0
+  tab.click("Again")
+  expect caption(tab)[0] == "Two glasses, out of tune"
+}
+
+test "a lesson that's cut short leaves nothing in the player's glass" {
+  tab = open_lesson()
+  wait(8s)
+  tab.click("Start tuning")
+  wait(2s)
+  expect caption(tab)[0] == "Glass 1 of 8, the burgundy glass"
+  expect tab.count(css(".own .water")) == 0
+  tab.click("Start over")
+  tab.click("Show me how")
+  expect caption(tab)[0] == "Two glasses, out of tune"
+}
