@@ -1,5 +1,6 @@
 // A game of tuning wineglasses by ear.
 import site
+import widgets/toasts
 import ./bench { Bench }
 import ./cupboard { Cupboard, RandomCupboard }
 import ./finale { Finale }
@@ -64,5 +65,6 @@ view Page() {
       :bench => <Bench/>
       :finale => <Finale/>
     }
+    <toasts.ToastList/>
   </main>
 }

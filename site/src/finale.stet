@@ -5,6 +5,7 @@ import ./glass { full_marks }
 import ./recital { Players }
 import ./report { Report }
 import ./scale { glass_count }
+import ./sharing { ShareButton }
 import ./shelf { Shelf }
 import ./tunes { Tune }
 import ./wording
@@ -12,6 +13,9 @@ import ./wording
 pub view Finale() {
   <section class="screen">
     <hgroup>
+      if game.is_friends_set {
+        <p>"Someone tuned these glasses by ear, and sent them to you."</p>
+      }
       <h1>{wording.rank(game.set.score())}</h1>
       <p class="score"><b>"{game.set.score()}"</b> " of {full_marks * glass_count} points"</p>
     </hgroup>
@@ -19,7 +23,10 @@ pub view Finale() {
     <Programme/>
     <Report glasses={game.set.finished}/>
     <div class="buttons">
-      <button class="primary grand" on.click={game.start()}>"Tune a new set"</button>
+      <button class="primary grand" on.click={game.start()}>
+        if game.is_friends_set { "Tune your own" } else { "Tune a new set" }
+      </button>
+      <ShareButton/>
     </div>
   </section>
 }

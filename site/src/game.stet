@@ -14,6 +14,7 @@ data Hold { grip: Grip, since: F64 }
 
 pub var screen = Screen.welcome
 pub var set = GlassSet()
+pub var is_friends_set = false
 var hold: Hold? = none
 pub var held_for = 0
 pub var was_too_brief = false
@@ -29,8 +30,15 @@ pub live reference: Glass? = @set.finished.get(@turn - 1)
 
 pub fn start() {
   @set = GlassSet()
+  @is_friends_set = false
   @screen = :bench
   move_on()
+}
+
+pub fn receive(sent: GlassSet) {
+  @set = sent
+  @is_friends_set = true
+  @screen = :finale
 }
 
 pub fn open_lesson() { @screen = :lesson }

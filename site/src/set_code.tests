@@ -1,0 +1,13 @@
+test "a set reads back from its code" (pours: [Pour; 8]) {
+  set = glass_set.poured(pours)
+  if set.is_complete() { expect read(write(set)) == set } else { expect read(write(set)) is none }
+}
+
+test "a code is refused unless it has eight possible pours" {
+  seven = "8400-70000_".repeat(7)
+  expect read("{seven}8400-70000")?.score() == 800
+  last = each("", "8400", "8400-0", "8400-100001", "8400--5", "100-70000", "x-y", "8400-1_8400-1")
+  expect read("{seven}{last}") is none
+}
+
+test "no text makes the reader panic" (code: Text) { _ = read(code) }

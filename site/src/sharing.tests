@@ -1,0 +1,31 @@
+import test_tabs { css, open_tab, wait }
+import ./cupboard { Cupboard }
+import ./player { KnownCupboard, QuietSpeaker, play_through, uneven_link, uneven_pours }
+import ./speaker { Speaker }
+
+with test_tabs, Cupboard = KnownCupboard {}, Speaker = QuietSpeaker {}
+
+test "the copied link holds the pours that were made" {
+  tab = play_through(uneven_pours)
+  tab.click("Copy a link")
+  link = tab.copied() else ""
+  expect link.starts_with("http") and link.ends_with(uneven_link)
+}
+
+test "a friend's set waits to be played, and sounds as it was poured" {
+  tab = open_tab(uneven_link)
+  wait(2s)
+  expect tab.texts(css(".score")) == ["657 of 800 points"] and Speaker.ring.calls.is_empty()
+  tab.click("Play this set")
+  wait(1s)
+  expect Speaker.ring.calls[0].args.hertz.is_near(764.91, 0.01)
+  tab.click("Tune your own")
+  expect not tab.address().contains("set=")
+  expect tab.texts(css(".progress b")) == List.filled(8, "·")
+}
+
+test "a link that's cut short says so, and the game can still start" {
+  tab = open_tab("/?set=8400-72500_84")
+  expect tab.has_text(css("body"), "That link's set of glasses is broken")
+  expect tab.is_visible("Start tuning")
+}
