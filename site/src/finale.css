@@ -1,5 +1,6 @@
 h1 { font-size: clamp(1.8rem, 4.5vw, 2.8rem) }
 .score b { font: 1.7rem/1 var(--font-heading); color: var(--gold) }
+.best { color: var(--dim) }
 
 .programme { display: grid; gap: 0.7rem; text-align: center }
 .programme p { color: var(--dim) }

@@ -18,6 +18,7 @@ pub view Finale() {
       }
       <h1>{wording.rank(game.set.score())}</h1>
       <p class="score"><b>"{game.set.score()}"</b> " of {full_marks * glass_count} points"</p>
+      if not game.is_friends_set { <Best/> }
     </hgroup>
     <Shelf/>
     <Programme/>
@@ -29,6 +30,16 @@ pub view Finale() {
       <ShareButton/>
     </div>
   </section>
+}
+
+view Best() {
+  <small class="best">
+    if game.best_score > game.set.score() {
+      "Your best is {game.best_score}."
+    } else {
+      "That's your best yet."
+    }
+  </small>
 }
 
 view Programme() {

@@ -68,3 +68,13 @@ test "the glasses on the first screen play by click and by key" {
   expect heard() == [576.0, 384.0, 768.0]
   expect tab.texts(css(".place:has(.singing)")) == ["Do", "Sol", "High Do"]
 }
+
+test "the best score is kept, and neither a worse set nor a friend's replaces it" {
+  first = play_through(List.filled(8, 4000))
+  expect first.texts(css(".score, .best")) == ["0 of 800 points", "That's your best yet."]
+  second = play_through(uneven_pours)
+  expect second.texts(css(".best")) == ["That's your best yet."]
+  friend = open_tab("/?set={List.filled(8, "8400-70000").join("_")}")
+  expect friend.texts(css(".score, .best")) == ["800 of 800 points"]
+  expect play_through(List.filled(8, 4000)).texts(css(".best")) == ["Your best is 657."]
+}

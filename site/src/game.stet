@@ -1,4 +1,5 @@
 // The game in progress: which screen shows, the set so far, and the hold on the jug.
+import storage
 import ./cupboard { Cupboard }
 import ./glass { Glass }
 import ./glass_set { GlassSet }
@@ -18,6 +19,9 @@ pub var is_friends_set = false
 var hold: Hold? = none
 pub var held_for = 0
 pub var was_too_brief = false
+
+live saved_best = storage.slot("best-score", 0)
+pub live best_score = @saved_best.value
 
 pub live is_holding = @hold is not none
 
@@ -45,7 +49,11 @@ pub fn open_lesson() { @screen = :lesson }
 
 pub fn leave() { @screen = :welcome }
 
-pub fn finish() { @screen = :finale }
+pub fn finish() {
+  score = @set.score()
+  @saved_best.change(best => best = max(best, score))
+  @screen = :finale
+}
 
 pub fn move_on() {
   @was_too_brief = false
