@@ -1,0 +1,101 @@
+#!/usr/bin/env node
+// Plays the built page in Chromium, and measures the samples that would reach the speakers. The
+// page tests stop at the Speaker port, so this is what checks the synthesizer.
+import assert from "node:assert/strict";
+import { setTimeout as sleep } from "node:timers/promises";
+import { withTab } from "./support/chromium.mjs";
+
+// This runs in the page, and taps whatever is connected to the speakers.
+function installTap() {
+  const connect = AudioNode.prototype.connect;
+  AudioNode.prototype.connect = function (target) {
+    if (target instanceof AudioDestinationNode) {
+      window.tap = connect.call(this, new AnalyserNode(this.context, { fftSize: 32768 }));
+    }
+    return connect.call(this, target);
+  };
+}
+
+// This runs in the page too. It waits on the audio's own clock, which may lag on a busy machine.
+async function record(delay) {
+  while (!window.tap) await new Promise(resolve => setTimeout(resolve, 20));
+  const end = tap.context.currentTime + delay;
+  while (tap.context.currentTime < end) await new Promise(resolve => setTimeout(resolve, 20));
+  const samples = new Float32Array(tap.fftSize);
+  tap.getFloatTimeDomainData(samples);
+  return { rate: tap.context.sampleRate, samples: [...samples] };
+}
+
+// The amplitude of one frequency, through a Hann window.
+function strength({ rate, samples }, hertz) {
+  let [real, imaginary] = [0, 0];
+  samples.forEach((sample, i) => {
+    const weighted = sample * Math.sin(Math.PI * i / samples.length) ** 2;
+    real += weighted * Math.cos(2 * Math.PI * hertz * i / rate);
+    imaginary += weighted * Math.sin(2 * Math.PI * hertz * i / rate);
+  });
+  return 4 * Math.hypot(real, imaginary) / samples.length;
+}
+
+const loudest = ({ samples }) => samples.reduce((most, sample) => Math.max(most, Math.abs(sample)), 0);
+const shifted = (hertz, cents) => hertz * 2 ** (cents / 1200);
+
+// The spectrum has to peak within about a cent and a half of `hertz`.
+function expectTone(sound, hertz) {
+  const [below, at, above] = [-3, 0, 3].map(cents => strength(sound, shifted(hertz, cents)));
+  assert(at > 0.01 && at > below && at > above, `No tone at ${hertz} Hz: ${[below, at, above]}`);
+}
+
+await withTab(async (send, address) => {
+  const run = async expression => {
+    const reply = await send("Runtime.evaluate", { expression, awaitPromise: true, returnByValue: true, userGesture: true });
+    assert(!reply.exceptionDetails, reply.result.description);
+    return reply.result.value;
+  };
+  const listen = delay => run(`(${record})(${delay})`);
+  const space = type => send("Input.dispatchKeyEvent", { type, key: " ", code: "Space" });
+  const click = async label => {
+    const button = `[...document.querySelectorAll("button:enabled")].find(b => (b.ariaLabel ?? b.textContent) == "${label}")`;
+    while (!await run(`!!${button}`)) await sleep(50);
+    await run(`${button}.click()`);
+  };
+
+  await send("Page.enable");
+  await send("Page.addScriptToEvaluateOnNewDocument", { source: `(${installTap})()` });
+  await send("Page.navigate", { url: address });
+  await click("Start tuning");
+
+  // In each duet, the two harmonics that throb are just as far apart as the page says they are.
+  let reference = 384;
+  for (const [ownHarmonic, referenceHarmonic] of [[1, 1], [1, 2], [3, 2]]) {
+    await listen(0.2);
+    await space("keyDown");
+    await sleep(1000);
+    await space("keyUp");
+    const sound = await listen(1.5);
+    const caption = await run(`document.querySelector(".caption").textContent`);
+    const meeting = reference * referenceHarmonic;
+    const own = shifted(meeting, Number(caption.match(/([\d.]+) cents sharp/)[1])) / ownHarmonic;
+    for (const hertz of [reference, meeting, own, own * ownHarmonic]) expectTone(sound, hertz);
+    assert(loudest(sound) < 1, "The duet clips.");
+    reference = own;
+    await click("Next glass");
+  }
+
+  await click("Mute");
+  assert(loudest(await listen(1.5)) < 0.001, "Mute leaves some sound.");
+  await click("Mute");
+  await click("Start over");
+  await click("Put them away");
+  assert(loudest(await listen(1.5)) < 0.001, "The glasses sing on after the player has left.");
+
+  // This set's first pour is 6.989 cents flat, and the rest are true, so they all inherit that.
+  await send("Page.navigate", { url: `${address}?set=8400-72500${"_8400-70000".repeat(7)}` });
+  await click("Play La");
+  expectTone(await listen(0.7), shifted(640, -6.989));
+  await click("Can-Can");
+  for (let i = 0; i < 6; i++) {
+    const peak = loudest(await listen(i == 0 ? 1.5 : 0.7));
+    assert(0.05 < peak && peak < 1, `The tune peaks at ${peak}.`);
+  }
+});
