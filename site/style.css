@@ -79,6 +79,13 @@ button.grand {
 .buttons .grand { min-width: min(15rem, 42vw) }
 .buttons .lesser { min-width: 0 }
 
+/* On a phone that's on its side, the stage goes beside the words and the button. */
+@media (max-height: 32rem) and (min-width: 40rem) {
+  .fitted { display: grid; grid-template-columns: repeat(2, minmax(0, 1fr)); justify-items: center; padding-bottom: 1rem }
+  .fitted h1 { font-size: 1.3rem }
+  .fitted .stage { grid-area: 1 / 1 / 4; height: 100% }
+}
+
 /* They're a harlequin set, with a color for each note. */
 .note-do { --hue: 350 }
 .note-re { --hue: 20 }

@@ -1,7 +1,7 @@
 // These run the page with its real speaker and cupboard. A fake speaker can't be reached from a tab
 // that's unloading, so the tests that reload belong here.
 import test_tabs { css, open_tab }
-import ./player { start_game }
+import ./player { start_game, uneven_link }
 
 with test_tabs
 
@@ -20,4 +20,25 @@ test "Ears only hides the knot, and is remembered" {
   tab.reload()
   tab.click("Start tuning")
   expect tab.count(css(".knot")) == 0
+}
+
+test "every screen fits a phone, and the pour button needs no scrolling" {
+  (width, height) = each((360, 640), (780, 360))
+  tab = open_tab(uneven_link)
+  tab.set_frame_rate(5)
+  tab.resize(width, height)
+  for label in ["Start over", "Show me how", "Start tuning"] {
+    expect not tab.overflows_horizontally(css("html"))
+    tab.click(label)
+  }
+
+  button = tab.bounding_box("Hold to pour")
+  expect button.y + button.height <= F64(height) and not tab.overflows_horizontally(css("html"))
+}
+
+test "random clicks and keys never break the page" {
+  set_time_limit(120s)
+  tab = open_tab(each("/", uneven_link))
+  tab.set_frame_rate(5)
+  tab.run_random_steps(40)
 }

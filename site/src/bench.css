@@ -1,10 +1,19 @@
 h1 em { color: hsl(var(--hue) 85% 78%) }
 
-.progress { display: flex; justify-content: center; margin: 0.2rem 0 0; padding: 0; list-style: none }
+hgroup { width: 100% }
+
+.progress {
+  display: flex;
+  width: min(30rem, 100%);
+  margin: 0.2rem auto 0;
+  padding: 0;
+  list-style: none;
+}
 
 .progress li {
   display: grid;
-  width: min(3.8rem, 11.4vw);
+  flex: 1 0 auto;
+  min-width: 2rem;
   margin: 0;
   padding: 0.2rem 0;
   border-bottom: 2px solid var(--line);

@@ -6,7 +6,6 @@ import ./jug
 import ./recital
 import ./scale { glass_count, tuning_order }
 import ./stage { Stage }
-import ./top_bar
 import ./wording
 
 pub view Bench() {
@@ -20,12 +19,7 @@ pub view Bench() {
       </h1>
       <Progress/>
     </hgroup>
-    <Stage
-      glass={glass}
-      reference={game.reference}
-      held_for={game.held_for}
-      shows_knot={not top_bar.is_ears_only}
-    />
+    <Stage glass={glass} reference={game.reference} held_for={game.held_for}/>
     <div class="caption" role="status">
       if game.set.open is none { <Outcome glass={glass}/> } else { <Advice glass={glass}/> }
     </div>
@@ -58,7 +52,7 @@ view Advice(glass: Glass) {
     <p>"Let go when the throbbing slows to a stop."</p>
   } else {
     <h2>"Glass {game.turn + 1} of {glass_count}, the {glass.shape().label}"</h2>
-    <p>"You get one pour. Hold on until the throbbing stops."</p>
+    <p>"You get one pour. Keep holding until the throbbing stops."</p>
   }
 }
 
@@ -111,6 +105,9 @@ view NextButton() {
 
 // Space pours wherever the focus is. The page hears keys, since the bench may not have the focus.
 pub fn key_down(event: KeyEvent) {
+  // Tab could take the focus out of the page, which would end the pour.
+  if game.is_holding and event.key == "Tab" { event.prevent_default() }
+
   // A key that's still down from the last button mustn't press the next one.
   if event.repeat and event.key is " " | "Enter" {
     event.prevent_default()

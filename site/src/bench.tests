@@ -137,3 +137,14 @@ test "the jug tips at once, and the stream runs only while the water is rising" 
   if each(true, false) { tab.key_up("space") } else { wait(20s) }
   expect tab.count(css(".tipped")) == 0 and tab.count(css(".stream")) == 0
 }
+
+test "moving the focus doesn't end a pour" {
+  tab = start_game()
+  tab.key_down("space")
+  wait(2s)
+  tab.press("tab")
+  tab.click("Ears only")
+  wait(true_hold - 2s)
+  tab.key_up("space")
+  expect caption(tab)[0] == "It sings! 100 points"
+}

@@ -16,14 +16,16 @@
 .nail { fill: rgb(255 236 226 / 0.6) }
 .creases { fill: none; stroke: rgb(110 60 45 / 0.35); stroke-linecap: round }
 
+@media (prefers-reduced-motion: reduce) {
+  .glints { display: none }
+}
+
 @media (prefers-reduced-motion: no-preference) {
-  .glints { animation: fall 0.16s linear infinite }
   .splash { animation: splash 0.4s ease-out infinite }
   .across { animation: across 1.4s cubic-bezier(0.37, 0, 0.63, 1) infinite alternate }
   .along { animation: along 1.4s cubic-bezier(0.37, 0, 0.63, 1) -0.7s infinite alternate }
 }
 
-@keyframes fall { to { stroke-dashoffset: -30 } }
 @keyframes splash { from { transform: scale(0.2) } to { opacity: 0 } }
 @keyframes across { to { transform: translateX(calc(-1 * var(--reach))) } }
 

@@ -12,7 +12,9 @@ const spout_y = -256.0
 pub view Jug(held_for: Int, surface: Ring) {
   live flow = jug.flow_after(held_for)
 
-  if @flow > 0.0 { <Stream flow={@flow} surface={surface}/> }
+  if @flow > 0.0 {
+    <Stream held_for={held_for} flow={@flow} surface={surface}/>
+  }
   <g transform="translate({spout_x} {spout_y})">
     <g class="jug" class.tipped={0 < held_for < jug.filling_time}>
       <clipPath id="inside-jug"><path d={jug_outline}/></clipPath>
@@ -26,13 +28,13 @@ pub view Jug(held_for: Int, surface: Ring) {
   </g>
 }
 
-view Stream(flow: F64, surface: Ring) {
+view Stream(held_for: Int, flow: F64, surface: Ring) {
   live fall =
     "M {spout_x - 2.0} {spout_y} C -4 {spout_y + 2.0} 0 {spout_y + 30.0} 0 {-surface.height}"
 
   <g class="stream" stroke-width={1.5 + 6.0 * flow}>
     <path d={@fall}/>
-    <path class="glints" d={@fall}/>
+    <path class="glints" d={@fall} stroke-dashoffset={-held_for / 5}/>
     <ellipse class="splash" cy={-surface.height} rx={min(surface.radius, 15.0)} ry="3"/>
   </g>
 }

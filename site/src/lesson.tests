@@ -22,6 +22,9 @@ test "the lesson pours a glass until it's true, and can be heard again" {
   expect caption(tab)[0] == "Still. Let go!" and tab.count(css(".stream")) == 0
   expect tab.texts(css(".rate")) == ["0.0 throbs a second"]
   expect Speaker.sing.calls.last()?.args.duet?.own.hertz == 384.0
+  expect tab.count(css(".knot")) == 1
+  tab.click("Ears only")
+  expect tab.count(css(".knot")) == 0
   tab.click("Again")
   expect caption(tab)[0] == "Two glasses, out of tune"
 }

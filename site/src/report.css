@@ -8,6 +8,8 @@
   border-top: 1px solid var(--line);
 }
 
+.report :global(:is(table, thead, tr, th, td)) { background: none }
+
 .story { font-size: 1rem }
 small { text-align: center; color: var(--dim); text-wrap: balance }
 

@@ -4,11 +4,12 @@ import ./glassware { Wineglass }
 import ./hands { Finger, Jug }
 import ./knot { Knot }
 import ./outline
+import ./top_bar
 import ./wording
 
 const makers_water = 55_000
 
-pub view Stage(glass: Glass, reference: Glass?, held_for: Int, shows_knot: Bool = true) {
+pub view Stage(glass: Glass, reference: Glass?, held_for: Int) {
   live shape = glass.shape()
   live reference_shape: Shape? = reference?.shape()
   live own_outline = outline.of(@shape)
@@ -37,7 +38,7 @@ pub view Stage(glass: Glass, reference: Glass?, held_for: Int, shows_knot: Bool 
         <text y="34">{glass.note.label}</text>
       </g>
       <g transform="translate(0 -128)">
-        if shows_knot {
+        if not top_bar.is_ears_only {
           <Knot interval={glass.note.interval} throb_rate={glass.throb_rate()}/>
         }
       </g>
