@@ -30,6 +30,7 @@ pub fn pour_for(tab: BrowserTab, time: Duration) {
 // Each pour is let go this many milliseconds late.
 pub fn play_through(lateness: [Int]) -> BrowserTab {
   tab = start_game()
+  tab.set_frame_rate(1)
   for turn, late in lateness {
     pour_for(tab, true_hold + Duration.from_ms(late))
     tab.click(if turn < 7 { "Next glass" } else { "Hear them play" })
