@@ -34,6 +34,7 @@ test "a true pour after a bad one still earns full marks" {
   tab.click("Next glass")
   pour_for(tab, true_hold)
   expect caption(tab) == ["It sings! 100 points", "High Do is dead true."]
+  expect tab.texts(css("h1, .stage text")) == ["Tune High Do an octave above Do", "Do", "High Do"]
   expect tab.texts(css(".progress b")) == ["73", "100", "·", "·", "·", "·", "·", "·"]
   expect tab.texts(css("[aria-current=step] span")) == ["High Do"]
 }

@@ -1,6 +1,9 @@
 import test_tabs { css, open_tab, wait }
 import ./cupboard { Cupboard }
-import ./player { KnownCupboard, QuietSpeaker, caption, play_through, uneven_pours }
+import ./player {
+  KnownCupboard, QuietSpeaker, caption, play_through, pour_for, start_game, uneven_link,
+  uneven_pours,
+}
 import ./speaker { Speaker }
 
 with test_tabs, Cupboard = KnownCupboard {}, Speaker = QuietSpeaker {}
@@ -78,4 +81,11 @@ test "the best score is kept, and neither a worse set nor a friend's replaces it
   friend = open_tab("/?set={List.filled(8, "8400-70000").join("_")}")
   expect friend.texts(css(".score, .best")) == ["800 of 800 points"]
   expect play_through(List.filled(8, 4000)).texts(css(".best")) == ["Your best is 657."]
+}
+
+test "a glass on the shelf holds the water that it had on the bench" {
+  bench = start_game()
+  pour_for(bench, 9400ms)
+  water = bench.attribute(css(".own .water"), "d")
+  expect open_tab(uneven_link).attribute(css(".place.note-do .water"), "d") == water
 }

@@ -35,6 +35,11 @@ test "the chart draws each slip from what was inherited to where the glass ended
   expect chart_values(tab, "circle", "cy") == ends and chart_values(tab, ".slip", "y2") == ends
   expect chart_values(tab, ".slip", "y1") == starts
   expect chart_values(tab, ".inherited", "y1") == starts
+  expect chart_values(tab, ".inherited", "y2") == starts
+  columns: List<Text> = [
+    "6.25%", "18.75%", "31.25%", "43.75%", "56.25%", "68.75%", "81.25%", "93.75%",
+  ]
+  expect chart_values(tab, "circle", "cx") == columns and chart_values(tab, ".name", "x") == columns
   expect tab.texts(css(".step .name")) == ["Do", "High Do", "Fa", "La", "Mi", "Ti", "Sol", "Re"]
   expect tab.texts(css(".step .drift"))
     == ["−6.9", "−6.9", "−1.2", "−1.2", "−21.6", "−21.6", "−18.5", "−18.5"]

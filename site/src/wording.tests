@@ -28,3 +28,10 @@ test "the story has words for a late slip, and for none" {
   expect story_of([72_500, 70_000]).contains("which the last glass inherited.")
   expect story_of([70_000, 70_000]) == "It didn't. Every glass is dead true."
 }
+
+test "each rank runs up to the next" {
+  for lowest in [320, 520, 650, 740] { expect rank(lowest - 1) != rank(lowest) }
+  for (lowest, highest) in [(0, 319), (320, 519), (520, 649), (650, 739), (740, 800)] {
+    expect rank(lowest) == rank(highest)
+  }
+}
