@@ -46,54 +46,42 @@ function expectTone(sound, hertz) {
   assert(at > 0.01 && at > below && at > above, `No tone at ${hertz} Hz: ${[below, at, above]}`);
 }
 
-await withTab(async (send, address) => {
-  const run = async expression => {
-    const reply = await send("Runtime.evaluate", { expression, awaitPromise: true, returnByValue: true, userGesture: true });
-    assert(!reply.exceptionDetails, reply.result.description);
-    return reply.result.value;
-  };
-  const listen = delay => run(`(${record})(${delay})`);
-  const space = type => send("Input.dispatchKeyEvent", { type, key: " ", code: "Space" });
-  const click = async label => {
-    const button = `[...document.querySelectorAll("button:enabled")].find(b => (b.ariaLabel ?? b.textContent) == "${label}")`;
-    while (!await run(`!!${button}`)) await sleep(50);
-    await run(`${button}.click()`);
-  };
+await withTab(async tab => {
+  const listen = delay => tab.run(record, delay);
 
-  await send("Page.enable");
-  await send("Page.addScriptToEvaluateOnNewDocument", { source: `(${installTap})()` });
-  await send("Page.navigate", { url: address });
-  await click("Start tuning");
+  await tab.prepare(installTap);
+  await tab.visit();
+  await tab.click("Start tuning");
 
   // In each duet, the two harmonics that throb are just as far apart as the page says they are.
   let reference = 384;
   for (const [ownHarmonic, referenceHarmonic] of [[1, 1], [1, 2], [3, 2]]) {
     await listen(0.2);
-    await space("keyDown");
+    await tab.space("keyDown");
     await sleep(1000);
-    await space("keyUp");
+    await tab.space("keyUp");
     const sound = await listen(1.5);
-    const caption = await run(`document.querySelector(".caption").textContent`);
+    const [caption] = await tab.texts(".caption");
     const meeting = reference * referenceHarmonic;
     const own = shifted(meeting, Number(caption.match(/([\d.]+) cents sharp/)[1])) / ownHarmonic;
     for (const hertz of [reference, meeting, own, own * ownHarmonic]) expectTone(sound, hertz);
     assert(loudest(sound) < 1, "The duet clips.");
     reference = own;
-    await click("Next glass");
+    await tab.click("Next glass");
   }
 
-  await click("Mute");
+  await tab.click("Mute");
   assert(loudest(await listen(1.5)) < 0.001, "Mute leaves some sound.");
-  await click("Mute");
-  await click("Start over");
-  await click("Put them away");
+  await tab.click("Mute");
+  await tab.click("Start over");
+  await tab.click("Put them away");
   assert(loudest(await listen(1.5)) < 0.001, "The glasses sing on after the player has left.");
 
   // This set's first pour is 6.989 cents flat, and the rest are true, so they all inherit that.
-  await send("Page.navigate", { url: `${address}?set=8400-72500${"_8400-70000".repeat(7)}` });
-  await click("Play La");
+  await tab.visit(`?set=8400-72500${"_8400-70000".repeat(7)}`);
+  await tab.click("Play La");
   expectTone(await listen(0.7), shifted(640, -6.989));
-  await click("Can-Can");
+  await tab.click("Can-Can");
   for (let i = 0; i < 6; i++) {
     const peak = loudest(await listen(i == 0 ? 1.5 : 0.7));
     assert(0.05 < peak && peak < 1, `The tune peaks at ${peak}.`);

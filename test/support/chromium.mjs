@@ -1,10 +1,12 @@
 // Serves the built site on the loopback address, and drives it in Chromium over a pipe.
+import assert from "node:assert/strict";
 import { spawn } from "node:child_process";
 import { once } from "node:events";
 import { mkdtempSync, readFileSync, rmSync } from "node:fs";
 import { createServer } from "node:http";
 import { tmpdir } from "node:os";
 import { extname, join } from "node:path";
+import { setTimeout as sleep } from "node:timers/promises";
 
 const types = { ".html": "text/html", ".js": "text/javascript", ".svg": "image/svg+xml" };
 
@@ -39,7 +41,52 @@ function connect(chromium) {
   });
 }
 
-// Calls `steps` with a function that sends commands to a new tab, and with the site's address.
+class Tab {
+  constructor(send, address) {
+    Object.assign(this, { send, address });
+  }
+
+  // Calls a function in the page. It's sent as text, so it can use only its arguments.
+  async run(code, ...args) {
+    const expression = `(${code})(...${JSON.stringify(args)})`;
+    const reply = await this.send("Runtime.evaluate", { expression, awaitPromise: true, returnByValue: true, userGesture: true });
+    assert(!reply.exceptionDetails, reply.result.description);
+    return reply.result.value;
+  }
+
+  // The same, but before the code of each page that's visited from now on.
+  async prepare(code, ...args) {
+    await this.send("Page.enable");
+    await this.send("Page.addScriptToEvaluateOnNewDocument", { source: `(${code})(...${JSON.stringify(args)})` });
+  }
+
+  visit(query = "") {
+    return this.send("Page.navigate", { url: this.address + query });
+  }
+
+  async click(label) {
+    const press = label => {
+      const button = [...document.querySelectorAll("button:enabled")].find(b => (b.ariaLabel ?? b.textContent) == label);
+      button?.click();
+      return !!button;
+    };
+    for (let tries = 0; !await this.run(press, label); tries++) {
+      assert(tries < 600, `There's no button "${label}".`);
+      await sleep(50);
+    }
+  }
+
+  // `type` is "keyDown" or "keyUp".
+  space(type) {
+    return this.send("Input.dispatchKeyEvent", { type, key: " ", code: "Space" });
+  }
+
+  texts(selector) {
+    return this.run(selector => [...document.querySelectorAll(selector)].map(each => each.textContent), selector);
+  }
+}
+
+// Calls `steps` with a new tab, and gives what that returns.
 export async function withTab(steps) {
   const server = await serve(process.env.SITE);
   const profile = mkdtempSync(join(tmpdir(), "listen-"));
@@ -53,8 +100,8 @@ export async function withTab(steps) {
   try {
     const { targetId } = await send("Target.createTarget", { url: "about:blank" });
     const { sessionId } = await send("Target.attachToTarget", { targetId, flatten: true });
-    await Promise.race([
-      steps((method, params) => send(method, params, sessionId), `http://127.0.0.1:${server.address().port}/`),
+    return await Promise.race([
+      steps(new Tab((method, params) => send(method, params, sessionId), `http://127.0.0.1:${server.address().port}/`)),
       ended.then(() => Promise.reject(new Error("Chromium stopped early."))),
     ]);
   } finally {
