@@ -41,6 +41,12 @@ function checkDuet(sound, { name, ownHarmonic, referenceHarmonic, pressed, relea
   const heard = centsAbove(latest + (latest - earlier) / 2, target);
   assertNear(heard, slip, 0.25, `The slip that's heard on letting go of ${name}`);
 
+  // A throb that faded to nothing would mean that a true pair could come to rest in silence.
+  const meeting = previous * referenceHarmonic;
+  const { depth, gaps } = sound.throb(meeting, released + 0.2, ended - 0.1);
+  assert(0.5 < depth && depth < 0.8 && gaps.length > 0, `${name}'s throb has a depth of ${depth}.`);
+  for (const gap of gaps) assertNear(1 / gap, Math.abs(own.at(-1).hertz - meeting), 0.02, `${name}'s throbs a second`);
+
   assert(sound.peak(pressed - 2, ended) < 1, `${name}'s duet clips.`);
   return own[0].hertz;
 }

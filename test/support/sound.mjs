@@ -64,4 +64,25 @@ export class Sound {
     assert(tone.level > 0.02, `There's no tone near ${guess} Hz at ${time} s.`);
     return tone;
   }
+
+  // How the sound near `hertz` swells and fades. `depth` is 0 if it's steady and 1 if it fades to
+  // nothing, and `gaps` are the times from each swell to the next.
+  throb(hertz, start, end) {
+    const step = 0.002;
+    const levels = times(start, end, step).map(time => this.toneAt(hertz, time, 0.016).level);
+    const [quietest, loudest] = [Math.min(...levels), Math.max(...levels)];
+    const middle = (quietest + loudest) / 2;
+
+    // A swell counts only after a real fade, so that the noise of the water adds none.
+    const swells = [];
+    let hasFaded = false;
+    levels.forEach((level, i) => {
+      hasFaded ||= level < (quietest + middle) / 2;
+      if (!hasFaded || level < middle) return;
+      swells.push(step * (i - (level - middle) / (level - levels[i - 1])));
+      hasFaded = false;
+    });
+    const gaps = swells.slice(1).map((time, i) => time - swells[i]);
+    return { quietest, loudest, depth: (loudest - quietest) / (loudest + quietest), gaps };
+  }
 }
