@@ -1,6 +1,6 @@
 #!/usr/bin/env node
 // Plays the built page in Chromium, and measures the samples that would reach the speakers. The
-// page tests stop at the Speaker port, so this is what checks the synthesizer.
+// other scripts measure more finely, but this one alone has the browser's own clocks and audio context.
 import assert from "node:assert/strict";
 import { setTimeout as sleep } from "node:timers/promises";
 import { withTab } from "./support/chromium.mjs";
@@ -81,7 +81,14 @@ await withTab(async tab => {
   await tab.visit(`?set=8400-72500${"_8400-70000".repeat(7)}`);
   await tab.click("Play La");
   expectTone(await listen(0.7), shifted(640, -6.989));
+
+  // A phone suspends a page's sound for a call, and the next press has to bring it back.
+  await tab.run(() => tap.context.suspend());
   await tab.click("Can-Can");
+  for (let tries = 0; await tab.run(() => tap.context.state) != "running"; tries++) {
+    assert(tries < 200, "The sound stays suspended.");
+    await sleep(50);
+  }
   for (let i = 0; i < 6; i++) {
     const peak = loudest(await listen(i == 0 ? 1.5 : 0.7));
     assert(0.05 < peak && peak < 1, `The tune peaks at ${peak}.`);

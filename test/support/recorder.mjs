@@ -4,7 +4,7 @@ import { withTab } from "./chromium.mjs";
 import { Sound } from "./sound.mjs";
 
 const sampleRate = 48_000;
-const longestSeconds = 400;
+const longestSeconds = 480;
 
 // This runs in the page, as do the next two. A test can know the glasses if they're always the same.
 function fixRandomNumbers() {
@@ -72,13 +72,15 @@ function installClock() {
   };
 }
 
-// Calls `steps` with a tab that also has `wait` and `time`, and gives the sound that was made.
+// Calls `steps` with a tab, and gives the sound of its last visit. The tab also has `time` and
+// `wait`, and `letRing`, during which the sound goes on and the page stands still.
 export function record(steps) {
   return withTab(async tab => {
     await tab.prepare(fixRandomNumbers);
     await tab.prepare(installTape, sampleRate, longestSeconds);
     await tab.prepare(installClock);
     tab.wait = seconds => tab.run(duration => letTimePass(duration), Math.round(seconds * 1000));
+    tab.letRing = seconds => tab.run(seconds => tape.runFor(seconds), seconds);
     tab.time = () => tab.run(() => tape.position());
     await steps(tab);
 

@@ -1,0 +1,53 @@
+#!/usr/bin/env node
+// Interrupts the built page in ways that a page test can't.
+import assert from "node:assert/strict";
+import { learnTrueHolds } from "./support/player.mjs";
+import { record } from "./support/recorder.mjs";
+
+// The focus moves to a frame, so the browser itself sends a blur while the page stays in sight.
+function leaveWindow() {
+  const frame = document.body.appendChild(document.createElement("iframe"));
+  frame.contentWindow.focus();
+  return document.visibilityState == "visible" && document.activeElement == frame;
+}
+
+function comeBack() {
+  document.querySelector("iframe").remove();
+  window.focus();
+}
+
+// The pour is true just as the player leaves. Any more water, then or later, would cost points.
+async function leavingEndsThePour(tab, hold) {
+  await tab.visit();
+  await tab.click("Start tuning");
+  await tab.wait(0.1);
+  await tab.space("keyDown");
+  await tab.wait(hold);
+  assert.deepEqual(await tab.texts(".caption h2"), ["Listen…"]);
+  assert(await tab.run(leaveWindow));
+  await tab.wait(3);
+  assert.deepEqual(await tab.texts(".caption h2"), ["It sings! 100 points"]);
+  await tab.run(comeBack);
+  await tab.space("keyUp");
+  await tab.wait(1);
+  assert.deepEqual(await tab.texts(".caption h2"), ["It sings! 100 points"]);
+}
+
+// Mute comes before the page has made any sound, and is lifted in the middle of a tune.
+async function playMuted(tab) {
+  await tab.visit(`?set=${Array(8).fill("8400-70000").join("_")}`);
+  await tab.click("Mute");
+  await tab.click("Play this set");
+  await tab.wait(3);
+  await tab.click("Mute");
+  await tab.wait(1);
+}
+
+const sound = await record(async tab => {
+  const [hold] = await learnTrueHolds(tab);
+  await leavingEndsThePour(tab, hold);
+  await playMuted(tab);
+});
+
+assert.equal(sound.peak(0, 2.9), 0, "A page that's muted from the start makes a sound.");
+assert(sound.peak(3.2, 4) > 0.05, "The tune isn't heard after Mute is lifted.");
