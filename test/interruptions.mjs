@@ -33,9 +33,23 @@ async function leavingEndsThePour(tab, hold) {
   assert.deepEqual(await tab.texts(".caption h2"), ["It sings! 100 points"]);
 }
 
+const trueSet = `?set=${Array(8).fill("8400-70000").join("_")}`;
+
+async function refusedLinkIsShown(tab) {
+  const shownLinks = () => tab.run(() => [...document.querySelectorAll("dialog[open] input")].map(field => field.value));
+  await tab.visit(trueSet);
+  await tab.run(() => { navigator.clipboard.writeText = () => Promise.reject(new DOMException("", "NotAllowedError")); });
+  await tab.click("Copy a link");
+  await tab.wait(0.5);
+  assert.deepEqual(await shownLinks(), [tab.address + trueSet]);
+  await tab.click("Close");
+  await tab.wait(0.5);
+  assert.deepEqual(await shownLinks(), []);
+}
+
 // Mute comes before the page has made any sound, and is lifted in the middle of a tune.
 async function playMuted(tab) {
-  await tab.visit(`?set=${Array(8).fill("8400-70000").join("_")}`);
+  await tab.visit(trueSet);
   await tab.click("Mute");
   await tab.click("Play this set");
   await tab.wait(3);
@@ -46,6 +60,7 @@ async function playMuted(tab) {
 const sound = await record(async tab => {
   const [hold] = await learnTrueHolds(tab);
   await leavingEndsThePour(tab, hold);
+  await refusedLinkIsShown(tab);
   await playMuted(tab);
 });
 

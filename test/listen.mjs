@@ -3,7 +3,7 @@
 // other scripts measure more finely, but this one alone has the browser's own clocks and audio context.
 import assert from "node:assert/strict";
 import { setTimeout as sleep } from "node:timers/promises";
-import { withTab } from "./support/chromium.mjs";
+import { until, withTab } from "./support/chromium.mjs";
 
 // This runs in the page, and taps whatever is connected to the speakers.
 function installTap() {
@@ -85,10 +85,7 @@ await withTab(async tab => {
   // A phone suspends a page's sound for a call, and the next press has to bring it back.
   await tab.run(() => tap.context.suspend());
   await tab.click("Can-Can");
-  for (let tries = 0; await tab.run(() => tap.context.state) != "running"; tries++) {
-    assert(tries < 200, "The sound stays suspended.");
-    await sleep(50);
-  }
+  await until(() => tab.run(() => tap.context.state == "running"), "The sound stays suspended.");
   for (let i = 0; i < 6; i++) {
     const peak = loudest(await listen(i == 0 ? 1.5 : 0.7));
     assert(0.05 < peak && peak < 1, `The tune peaks at ${peak}.`);

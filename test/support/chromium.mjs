@@ -41,6 +41,14 @@ function connect(chromium) {
   });
 }
 
+// Waits for up to half a minute of real time.
+export async function until(isDone, complaint) {
+  for (let tries = 0; !await isDone(); tries++) {
+    assert(tries < 600, complaint);
+    await sleep(50);
+  }
+}
+
 class Tab {
   constructor(send, address) {
     Object.assign(this, { send, address });
@@ -60,8 +68,12 @@ class Tab {
     await this.send("Page.addScriptToEvaluateOnNewDocument", { source: `(${code})(...${JSON.stringify(args)})` });
   }
 
-  visit(query = "") {
-    return this.send("Page.navigate", { url: this.address + query });
+  // The mark shows when the old page has gone, so that no later step lands on it.
+  async visit(query = "") {
+    await this.run(() => { window.isOldPage = true; });
+    await this.send("Page.navigate", { url: this.address + query });
+    const hasLoaded = () => !window.isOldPage && document.readyState == "complete";
+    await until(() => this.run(hasLoaded).catch(() => false), "The page doesn't load.");
   }
 
   async click(label) {
@@ -70,10 +82,7 @@ class Tab {
       button?.click();
       return !!button;
     };
-    for (let tries = 0; !await this.run(press, label); tries++) {
-      assert(tries < 600, `There's no button "${label}".`);
-      await sleep(50);
-    }
+    await until(() => this.run(press, label), `There's no button "${label}".`);
   }
 
   // `type` is "keyDown" or "keyUp".
@@ -93,7 +102,7 @@ export async function withTab(steps) {
   const chromium = spawn(
     process.env.CHROME_PATH ?? "chromium",
     ["--headless", "--no-sandbox", "--mute-audio", "--remote-debugging-pipe", `--user-data-dir=${profile}`],
-    { stdio: ["ignore", "ignore", "ignore", "pipe", "pipe"], timeout: 180_000 },
+    { stdio: ["ignore", "ignore", "ignore", "pipe", "pipe"], timeout: 480_000 },
   );
   const ended = once(chromium, "exit");
   const send = connect(chromium);
