@@ -1,4 +1,6 @@
 // A game of tuning wineglasses by ear.
+must be proved
+
 import site
 import widgets/toasts
 import ./bench { Bench }

@@ -1,4 +1,6 @@
 // One glass: how water lowers its pitch, and how its pour is scored.
+must not panic
+
 import ./jug { Water, brim }
 import ./scale { Note, Pitch, cent }
 
@@ -37,8 +39,10 @@ pub const earliest_true = 5500
 pub const latest_true = 14_500
 pub type TrueTime = Int where earliest_true <= it <= latest_true
 
-// `reference` is the pitch that the glass before this one really has.
-pub data Glass { note: Note, reference: Pitch, true_after: TrueTime, water: Water = 0 }
+// The pitch that the glass before this one really has. It's proved that no set strays this far.
+pub type Reference = Pitch where -3600 * cent <= it <= 3600 * cent
+
+pub data Glass { note: Note, reference: Reference, true_after: TrueTime, water: Water = 0 }
 
 pub fn Glass.shape(self) -> Shape { shape_for(@note) }
 
@@ -49,7 +53,14 @@ pub fn Glass.target(self) -> Pitch { @reference + @note.interval.step }
 // the target out of reach, and so be charged again.
 fn Glass.dry_pitch(self) -> Pitch { @target() + @shape().lowering(jug.water_after(@true_after)) }
 
-pub fn Glass.pitch(self) -> Pitch { @dry_pitch() - @shape().lowering(@water) }
+// A glass is sharp of its real reference until it has just the right water, and flat after that.
+pub fn Glass.pitch(self) -> Pitch {
+  spec true_pitch = @reference + @note.interval.step
+  claim (result > true_pitch) == (@water < jug.water_after(@true_after))
+  claim (result < true_pitch) == (@water > jug.water_after(@true_after))
+
+  @dry_pitch() - @shape().lowering(@water)
+}
 
 // The error of this pour alone. Above zero is sharp, and below it is flat.
 pub fn Glass.slip(self) -> Pitch { @pitch() - @target() }
@@ -82,8 +93,17 @@ pub proof fn more_water_lowers_the_pitch(glass: Glass, more: Water) {
 }
 
 // The same pour earns the same points, whatever went wrong before it.
-pub proof fn mistakes_are_charged_once(glass: Glass, other_reference: Pitch) {
+pub proof fn mistakes_are_charged_once(glass: Glass, other_reference: Reference) {
   claim Glass { ..glass, reference: other_reference }.points() == glass.points()
+}
+
+// Stopping nearer to true never earns less, from either side.
+pub proof fn nearer_is_never_worse(glass: Glass, nearer: Water) {
+  spec true_water = jug.water_after(glass.true_after)
+
+  require glass.water <= nearer <= true_water or true_water <= nearer <= glass.water
+
+  claim Glass { ..glass, water: nearer }.points() >= glass.points()
 }
 
 // No earlier mistake can spoil a glass before it's poured, and neither end is a safe place to stop.

@@ -1,5 +1,5 @@
 // This tulip comes true with 70,000 parts of water, which lower it by 105 + 49 cents.
-fn tulip(water: Water, reference: Pitch = 1_200_000) -> Glass {
+fn tulip(water: Water, reference: Reference = 1_200_000) -> Glass {
   Glass { note: :fa, reference, true_after: 8400, water }
 }
 

@@ -1,4 +1,6 @@
 // The set of glasses as it's being tuned. Only this file can change one.
+must not panic
+
 import ./glass { Glass, TrueTime }
 import ./jug { Water }
 import ./scale { Note, Pitch, glass_count, tuning_order }
@@ -73,6 +75,11 @@ pub fn GlassSet.end_pour(edit self) {
 
 pub fn GlassSet.score(self) -> Int {
   claim result == @finished.sum(glass => glass.points())
+
+  // No mistake is charged twice: each pour earns what it would have with no drift to inherit.
+  claim result == @finished.sum(glass => {
+    Glass { ..glass, reference: glass.note.pure_pitch - glass.note.interval.step }.points()
+  })
 
   @finished.sum(glass => glass.points())
 }
