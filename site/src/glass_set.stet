@@ -17,6 +17,20 @@ pub type GlassSet { pub readonly finished: List<Glass> = [], pub readonly open: 
   claim if @open is some(glass) {
     @finished.size < glass_count and follows_on(@finished, @finished.size, glass)
   }
+  claim every method { undoes_nothing(old self, self) }
+
+// Finished glasses stay as they are. The one under the jug is never swapped, and loses no water.
+spec fn undoes_nothing(before: GlassSet, after: GlassSet) -> Bool {
+  count = before.finished.size
+  now = if after.finished.size > count { some(after.finished[count]) } else { after.open }
+  after.finished.size >= count
+    and after.finished[..count] == before.finished
+    and (if before.open is some(was) {
+      now is some(glass)
+        and glass.water >= was.water
+        and glass == Glass { ..was, water: glass.water }
+    })
+}
 
 // A glass has its turn's note, and its reference is the real pitch of the glass before it. However
 // bad the pours are, the tuning strays by no more than 250 cents a turn.
@@ -105,6 +119,15 @@ pub data Pour { true_after: TrueTime, water: Water }
 
 // Makes a set by the same steps as a player does.
 pub fn poured(pours: [Pour]) -> GlassSet {
+  claim if pours.size <= 8 and (every pour in pours { pour.water > 0 }) {
+    result.open is none
+      and result.finished.size == pours.size
+      and (every turn in 0..pours.size {
+        result.finished[turn].water == pours[turn].water
+          and result.finished[turn].true_after == pours[turn].true_after
+      })
+  }
+
   var set = GlassSet()
   for pour in pours {
     set.take_glass(pour.true_after)
