@@ -143,3 +143,16 @@ pub fn flawless() -> GlassSet {
   times: List<TrueTime> = [7000, 11_000, 8000, 10_000, 6500, 9000, 11_500, 7500]
   poured(times.map(true_after => Pour { true_after, water: jug.water_after(true_after) }))
 }
+
+// Nothing but the pours goes into a set.
+pub proof fn pours_decide_the_glasses(a: GlassSet, b: GlassSet, count: Int) {
+  require 0 <= count <= a.finished.size and count <= b.finished.size
+  require every turn in 0..count {
+    a.finished[turn].true_after == b.finished[turn].true_after
+      and a.finished[turn].water == b.finished[turn].water
+  }
+
+  claim every turn in 0..count { a.finished[turn] == b.finished[turn] }
+
+  if count > 0 { pours_decide_the_glasses(a, b, count - 1) }
+}

@@ -1,25 +1,56 @@
 // A finished set as a short text, to go in a link.
-import ./glass { TrueTime }
+must not panic
+
+import ./glass { Glass, TrueTime }
 import ./glass_set { GlassSet, Pour }
 import ./jug { Water }
 import ./scale { glass_count }
 
-pub fn write(set: GlassSet) -> Text {
-  set.finished.map(glass => "{glass.true_after}-{glass.water}").join("_")
+pub fn write(set: GlassSet) -> Text { set.finished.map(write_pour).join("_") }
+
+fn write_pour(glass: Glass) -> Text {
+  claim not result.bytes.has('_')
+  claim read_pour(result) == Pour { true_after: glass.true_after, water: glass.water }
+
+  "{glass.true_after}-{glass.water}"
 }
 
 // A code holds pours and not pitches, so even one that's made up goes through the game's rules.
 pub fn read(code: Str) -> GlassSet? {
+  spec parts = code.bytes.parts('_')
   claim if result is some(set) { set.finished.size == 8 }
+  claim if parts.size == 8
+      and (every part in parts { read_pour(part) is some(pour) and pour.water > 0 }) {
+    result is some(set)
+      and (every turn in 0..8 {
+        read_pour(parts[turn])
+          == Pour { true_after: set.finished[turn].true_after, water: set.finished[turn].water }
+      })
+  }
 
   var pours = List<Pour>()
   for part in code.split('_') { pours.push(try read_pour(part)) }
+  prove pours.size == parts.size
+    and (every turn in 0..pours.size { read_pour(parts[turn]) == pours[turn] })
   set = glass_set.poured(pours)
   if pours.size != glass_count or not set.is_complete() { return none }
   set
 }
 
-fn read_pour(text: Str) -> Pour? {
+fn read_pour(text: [u8]) -> Pour? {
   (time, some(water)) = text.cut('-') else return none
   Pour { true_after: try TrueTime.of(try time.to_int()), water: try Water.of(try water.to_int()) }
+}
+
+// A friend who opens a link gets the very glasses that were poured.
+pub proof fn a_link_gives_the_same_set(set: GlassSet) {
+  require set.finished.size == 8
+  claim read(write(set)) == set
+
+  prove write(set).bytes.parts('_').size == 8
+  prove every turn in 0..8 {
+    write(set).bytes.parts('_')[turn] == write_pour(set.finished[turn]).bytes
+  }
+
+  if read(write(set)) is some(back) { glass_set.pours_decide_the_glasses(set, back, 8) }
 }
