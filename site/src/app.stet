@@ -8,6 +8,7 @@ import ./cupboard { Cupboard, RandomCupboard }
 import ./finale { Finale }
 import ./game
 import ./glassware
+import ./glass_set { GlassSet }
 import ./lesson { Lesson }
 import ./recital
 import ./speaker { Duet, Speaker }
@@ -19,6 +20,12 @@ const config = site.Config { base: "./" }
 
 with Cupboard = RandomCupboard {}
 with Speaker = WebSpeaker {}
+
+// Every note goes through the one function that's proved to sound a glass as it was poured.
+claim never uses Speaker.ring except [speaker.ring_glass]
+
+// Water is added only by holding the jug, or in making a new set from a list of pours.
+claim never uses GlassSet.fill_to except [game.pour_until, glass_set.poured]
 
 var is_in_view = Window.is_visible()
 

@@ -4,7 +4,9 @@ import ./player {
   KnownCupboard, QuietSpeaker, caption, play_through, pour_for, start_game, uneven_link,
   uneven_pours,
 }
+import ./scale { Note }
 import ./speaker { Speaker }
+import ./tunes { Tune }
 
 with test_tabs, Cupboard = KnownCupboard {}, Speaker = QuietSpeaker {}
 
@@ -88,4 +90,25 @@ test "a glass on the shelf holds the water that it had on the bench" {
   pour_for(bench, 9400ms)
   water = bench.attribute(css(".own .water"), "d")
   expect open_tab(uneven_link).attribute(css(".place.note-do .water"), "d") == water
+}
+
+// The scripts in test/ go by the lit glasses when they measure the real sound.
+test "each tune is played whole and in time, and lights the glasses that it sounds" {
+  tune = each(Tune.joy, Tune.can_can, Tune.twinkle)
+  tab = open_tab(uneven_link)
+  tab.click(tune.title)
+  wait(650ms)
+  for chord in tune.chords() {
+    milliseconds = tune.beat * chord.beats
+    rung = Speaker.ring.calls[Speaker.ring.calls.size - chord.notes.size..]
+    expect rung.map(call => call.args.hertz.round_to(2))
+      == chord.notes.map(note => uneven_scale[7 - Int(note)])
+    expect rung.all(call => call.args.seconds == F64(milliseconds) / 1000.0)
+    expect tab.texts(css(".place:has(.singing)"))
+      == Note.all.filter(note => chord.notes.has(note)).map(note => "{note.label}")
+    wait(Duration.from_ms(milliseconds))
+  }
+
+  expect heard().size == tune.chords().sum(chord => chord.notes.size)
+  expect tab.is_visible("Play this set")
 }

@@ -1,8 +1,8 @@
 // Playing the glasses, by hand or in a tune.
 import ./game
 import ./glass_set
-import ./scale { Note, hertz }
-import ./speaker { Speaker }
+import ./scale { Note }
+import ./speaker
 import ./tunes { Tune }
 
 // The perfect set is only there to compare with, and plays only when it's asked for.
@@ -58,8 +58,7 @@ pub fn touch(note: Note) { ring(note, 700ms, 1.0) }
 pub action ring(note: Note, length: Duration, loudness: F64) {
   restart if running for note
 
-  pitch = tunes.pitch_on(@set, note) else return
-  Speaker.ring(hertz(pitch), F64(length.ms()) / 1000.0, loudness)
+  speaker.ring_glass(@set, note, length, loudness)
   await sleep(length - 80ms)
 }
 

@@ -1,7 +1,9 @@
 // What the page asks to have sounded. It's a port so that a test can listen.
 import ./glass { Glass }
+import ./glass_set { GlassSet }
 import ./jug
-import ./scale { hertz }
+import ./scale { Note, hertz }
+import ./tunes
 
 // A glass under a wet finger. `harmonic` is the one that meets the other glass's, and throbs.
 pub data Voice { hertz: F64, harmonic: Int }
@@ -25,4 +27,18 @@ pub fn duet(glass: Glass, held_for: Int) -> Duet {
     own: Voice { hertz: hertz(glass.pitch()), harmonic: interval.own_harmonic },
     flow: jug.flow_after(held_for),
   }
+}
+
+// Sounds a note on the glass that was poured for it. A full set never misses one.
+pub fn ring_glass(set: GlassSet, note: Note, length: Duration, loudness: F64) {
+  claim before Speaker.ring(frequency, _, _) {
+    any glass in set.finished {
+      glass.note == note and identical(frequency, hertz(glass.pitch()))
+    }
+  }
+
+  claim if set.finished.size == 8 { Speaker.ring.calls.size == 1 }
+
+  pitch = tunes.pitch_on(set, note) else return
+  Speaker.ring(hertz(pitch), F64(length.ms()) / 1000.0, loudness)
 }
