@@ -103,10 +103,15 @@ view NextButton() {
   </button>
 }
 
+// Whether Space last went down for a pour, and not to press a button.
+var is_space_for_pour = false
+
 // Space pours wherever the focus is. The page hears keys, since the bench may not have the focus.
 pub fn key_down(event: KeyEvent) {
   // Tab could take the focus out of the page, which would end the pour.
   if game.is_holding and event.key == "Tab" { event.prevent_default() }
+
+  if event.key == " " and not event.repeat { @is_space_for_pour = game.set.open is not none }
 
   // A key that's still down from the last button mustn't press the next one.
   if event.repeat and event.key is " " | "Enter" {
@@ -117,4 +122,8 @@ pub fn key_down(event: KeyEvent) {
   }
 }
 
-pub fn key_up(event: KeyEvent) { game.release(:key(event.key), event.time_stamp) }
+pub fn key_up(event: KeyEvent) {
+  // A browser presses a button as Space comes up, and by then the next one may have the focus.
+  if event.key == " " and @is_space_for_pour and game.screen == :bench { event.prevent_default() }
+  game.release(:key(event.key), event.time_stamp)
+}

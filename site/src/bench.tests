@@ -149,3 +149,19 @@ test "moving the focus doesn't end a pour" {
   tab.key_up("space")
   expect caption(tab)[0] == "It sings! 100 points"
 }
+
+// In Chromium, lifting Space presses a focused button if the mouse is down on it.
+test "a Space that's left over from a pour doesn't press the next button" {
+  tab = start_game()
+  tab.point_at("Hold to pour", 100.0, 20.0)
+  tab.pointer_down()
+  tab.key_down("space")
+  wait(1s)
+  tab.hide()
+  wait(2s)
+  tab.show()
+  wait(200ms)
+  tab.key_up("space")
+  wait(200ms)
+  expect caption(tab)[0] == "Ouch. 0 points"
+}
