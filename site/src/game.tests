@@ -1,0 +1,97 @@
+// Random presses, set beside a plain account of which press pours which glass, and for how long.
+import random
+import test_tabs { BrowserTab, css, wait }
+import ./player { KnownCupboard, QuietSpeaker, start_game }
+import ./speaker { Speaker }
+import ./scale
+import ./wording
+
+with test_tabs, Cupboard = KnownCupboard {}, Speaker = QuietSpeaker {}
+
+type Hand = space | mouse
+type Step = press(Hand) | let_go(Hand) | look_away | next_glass
+
+const steps: List<Step> = [
+  :press(:space), :press(:mouse), :let_go(:space), :let_go(:mouse), :look_away, :next_glass,
+]
+
+// In milliseconds, and whole frames. Two of the first, or one of the second, still spill nothing.
+const pauses = [200, 400, 1000, 4000]
+
+// `holds` has how long each finished glass was poured for.
+data Model {
+  down: List<Hand> = [],
+  pouring: Hand? = none,
+  held: Int = 0,
+  holds: List<Int> = [],
+  has_dry_glass: Bool = true,
+}
+
+fn Model.end_hold(edit self) {
+  if @pouring is not none and @held > 400 {
+    @holds.push(@held)
+    @has_dry_glass = false
+  }
+
+  @pouring = none
+}
+
+fn take_step(tab: BrowserTab, edit model: Model, step: Step) {
+  match step {
+    :press(hand) if model.has_dry_glass and not model.down.has(hand) => {
+      if hand == :space {
+        tab.key_down("space")
+      } else {
+        tab.hover(css(".pour"))
+        tab.pointer_down()
+      }
+
+      model.down.push(hand)
+      if model.pouring is none {
+        model.pouring = hand
+        model.held = 0
+      }
+    }
+    :let_go(hand) if model.down.has(hand) => {
+      if hand == :space { tab.key_up("space") } else { tab.pointer_up() }
+      model.down.retain(other => other != hand)
+      if model.pouring == hand { model.end_hold() }
+    }
+    :look_away => {
+      tab.hide()
+      wait(2s)
+      tab.show()
+      model.end_hold()
+    }
+    :next_glass if not model.has_dry_glass and not model.down.has(:mouse) => {
+      wait(600ms)
+      tab.click("Next glass")
+      model.has_dry_glass = true
+    }
+    else => {}
+  }
+}
+
+// It needs Chromium, which is slow to start, so it plays a few whole games and not many short ones.
+test "each glass gets one pour, as long as the press that began it" {
+  set_time_limit(120s)
+  var rng = random.new(each(0..3))
+  tab = start_game()
+  tab.click("Ears only")
+  var model = Model {}
+  while model.holds.size < 8 {
+    take_step(tab, edit model, steps[rng.below(steps.size)])
+    pause = pauses[rng.below(pauses.size)]
+    wait(Duration.from_ms(pause))
+    model.held += pause
+    expect tab.count(css(".pour")) == if model.has_dry_glass { 1 } else { 0 }
+    expect tab.count(css(".pour.held")) == if model.pouring is none { 0 } else { 1 }
+    expect tab.texts(css(".progress b")).count(points => points != "·") == model.holds.size
+    if not model.has_dry_glass {
+      water = jug.water_after(model.holds[model.holds.size - 1])
+      note = scale.tuning_order[model.holds.size - 1]
+      slip = Glass { note, reference: 0, true_after: 8400, water }.slip()
+      expect tab.has_text(css(".caption"), " is {wording.sharp_or_flat(slip)}")
+    }
+  }
+}
