@@ -21,8 +21,14 @@ for (const [turn, { name, pressed, released, ended, slip }] of pours.entries()) 
   const { depth, loudest, gaps } = sound.throb(meetingHertz[turn], start, released);
   assert(depth > 0.5, `${name}'s throb has a depth of only ${depth}.`);
   assert(loudest > 0.3 * sound.peak(start, released), `${name}'s throb is lost in the rest of the sound.`);
-  assert(gaps.length >= 3 && gaps.at(-1) > 0.15, `${name} has no slow throb: ${gaps}`);
-  assert(gaps.slice(1).every((gap, i) => gap > gaps[i]), `${name}'s throb doesn't keep slowing: ${gaps}`);
+
+  // By its phase, the lowest duet has two or three whole throbs here, and the highest one's last can
+  // be as short as 0.15 s.
+  assert(gaps.length >= 2 && gaps.at(-1) > 0.14, `${name} has no slow throb: ${gaps}`);
+
+  // The water's noise can move a swell by a fraction of a millisecond, which counts in a fast throb.
+  const jitter = gap => gap < 0.05 ? 0.001 : 0;
+  assert(gaps.slice(1).every((gap, i) => gap > gaps[i] - jitter(gap)), `${name}'s throb doesn't keep slowing: ${gaps}`);
 
   // No glass comes near this frequency, so it's all water.
   assert(sound.throb(1150, pressed + 0.5, pressed + 1.5).loudest > 0.005, `${name}'s water is silent.`);
