@@ -47,10 +47,5 @@ pub proof fn a_link_gives_the_same_set(set: GlassSet) {
   require set.finished.size == 8
   claim read(write(set)) == set
 
-  prove write(set).bytes.parts('_').size == 8
-  prove every turn in 0..8 {
-    write(set).bytes.parts('_')[turn] == write_pour(set.finished[turn]).bytes
-  }
-
   if read(write(set)) is some(back) { glass_set.pours_decide_the_glasses(set, back, 8) }
 }
