@@ -3,7 +3,7 @@
 Tune eight singing wineglasses by ear, each against the last, then hear a melody played on the set that you made. The page synthesizes all of its sound. It's written in Stet, whose pages are experimental, and it has been tried only in Chromium.
 
     stet run --watch       # serves it, and prints its address
-    stet test --scripts    # the tests, which need Node 22.15 and Chromium
+    stet test --scripts    # the tests, which need Node 22.15 and Chromium 140
     stet prove             # the proofs
     stet release           # writes the site to site/dist
 
@@ -24,26 +24,45 @@ After eight glasses, a tune plays on them, and a chart shows where the tuning dr
 
 ## The rules, and how they're checked
 
-These are proved of the game's model, where pitches are whole thousandths of a cent.
+### Proved
 
-| Rule | Where |
+These hold of the game's model, where pitches are whole thousandths of a cent.
+
+| Rule | Where | Where the proof stops |
+|-|-|-|
+| More water always lowers the pitch, in every shape of glass. Holding longer always pours more, from when the jug has tipped until the glass is full. | glass.stet, jug.stet | How fast the pitch falls is only tested. |
+| Water can't be taken out, and each glass gets exactly one pour. Every finished glass has water in it. No method of a set changes a finished glass, or swaps or drains the one under the jug, and that covers methods that are added later. | glass_set.stet | That letting go ends the pour is only tested, and so is when the page starts a new set. |
+| The page adds water only by the jug, or in making a new set from a list of pours. | app.stet | Timing the hold is only tested. |
+| Each glass's reference is the real pitch of the one before, so its drift is the sum of all the slips so far. | glass_set.stet | That the two glasses sing at those pitches is only tested. |
+| A pour is scored against that reference, and a set scores what its pours would have with no drift to inherit. Stopping nearer to true, on the same side, never earns less, and some length of hold always earns all 100. | glass.stet, glass_set.stet | What the page shows of the score is only tested. |
+| Every note that's asked of the speaker is at the pitch of the glass that was poured for it, and a full set never misses one. | tunes.stet, speaker.stet, app.stet | Which set is played, turning a pitch into hertz, and the synthesizer are only tested. |
+| A finished set's code reads back as the very same glasses. No code, however it's made up, gives a set that breaks these rules, or makes the reader panic. | set_code.stet | Putting the code in a link and taking it out are only tested. |
+| No two glasses have the same shape, and eight true intervals arrive at the scale's pure pitches. | glass.stet, scale.stet | That the shapes are drawn differently, and that those pitches are the just ratios, are only tested. |
+
+No rule relies on a check at run time. The code for a glass, a set and a set's code is proved not to panic. Some arithmetic and indexes elsewhere keep their guards.
+
+### Tested, in the real sound
+
+The scripts in test/ play the built page in Chromium, and measure the samples that it sends to the speakers.
+
+| Rule | Script |
 |-|-|
-| More water always lowers the pitch, in every shape of glass. Holding longer always pours more, from when the jug has tipped until the glass is full. | glass.stet, jug.stet |
-| Water can't be taken out, and each glass gets exactly one pour. Every finished glass has water in it, and no step of the game changes one. | glass_set.stet |
-| Each glass's reference is the real pitch of the one before, so its drift is the sum of all the slips so far. | glass_set.stet |
-| A pour is scored against that reference. The same pour earns the same points whatever went before, and some length of hold always earns all 100. | glass.stet |
-| The pitch that's looked up for a note of a tune is that of the glass that was poured for it, and a full set has every note. | tunes.stet |
-| The eight glasses have different shapes, and eight true intervals arrive at the scale's pure pitches. | glass.stet, scale.stet |
+| In all eight duets, the reference holds the pitch of the glass before. The new glass falls all through its pour, and rests at the pitch that's scored. Nothing else sounds then but the harmonics that throb. | duets.mjs |
+| What's heard at the moment of letting go is what's scored, to a quarter of a cent. That's measured in the trickle, and leaves out the delay of a real device. | duets.mjs |
+| The throb can be heard. It's over half as deep as it could be, at the rate that the slip calls for, and it stands out from the water. | duets.mjs, throb.mjs |
+| The throb slows as each interval comes true, and is then still, without the two glasses canceling. | throb.mjs |
+| Every note of all three tunes is within a cent of what its glass sang on the bench, and no tune clips. | tunes.mjs |
+| Leaving the window ends a pour where it is. Mute works before the first sound, and a link that can't be copied is shown. | interruptions.mjs |
+| The page sounds in real time too, falls silent when it should, and comes back after the browser suspends its audio. | listen.mjs |
 
-The rest is only tested:
+All but listen.mjs move the page's clock themselves, and have Chromium render the sound in step, so a busy machine doesn't change what they measure. Each plays one fixed draw of glasses. Nobody has yet judged the sound by ear.
 
-- That those pitches are the just ratios, and turning them into hertz.
-- That the page feeds the model the right presses, by mouse, key and touch, and through interruptions.
-- That the closing tune is played on your set, and what the captions, the chart and the table show.
+### Tested, on the page
+
+- That the page feeds the model the right presses, by mouse, key and touch, and through interruptions. game.tests also plays whole games of random presses.
+- That the closing tune is played on your set, whole and in time.
+- What the captions, the chart and the table show.
 - Links, the best score, and fitting a phone.
-- The sound. test/listen.mjs plays the built page, and measures the frequencies that it sends to the speakers for three duets and one note of a set. It also checks that a tune doesn't clip. Nobody has yet judged the sound by ear.
-
-The dialog that shows a link when the browser won't copy it has no test.
 
 ## The code
 
