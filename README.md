@@ -32,7 +32,7 @@ These hold of the game's model, where pitches are whole thousandths of a cent.
 |-|-|-|
 | More water always lowers the pitch, in every shape of glass. Holding longer always pours more, from when the jug has tipped until the glass is full. | glass.stet, jug.stet | How fast the pitch falls is only tested. |
 | Water can't be taken out, and each glass gets exactly one pour. Every finished glass has water in it. No method of a set changes a finished glass, or swaps or drains the one under the jug, and that covers methods that are added later. | glass_set.stet | That letting go ends the pour is only tested, and so is when the page starts a new set. |
-| The page adds water only by the jug, or in making a new set from a list of pours. | app.stet | Timing the hold is only tested. |
+| A set gets water only from the function that times the hold, or in being made from a list of pours. | app.stet | When that function runs, and how much it adds, are only tested. |
 | Each glass's reference is the real pitch of the one before, so its drift is the sum of all the slips so far. | glass_set.stet | That the two glasses sing at those pitches is only tested. |
 | A pour is scored against that reference, and a set scores what its pours would have with no drift to inherit. Stopping nearer to true, on the same side, never earns less, and some length of hold always earns all 100. | glass.stet, glass_set.stet | What the page shows of the score is only tested. |
 | Every note that's asked of the speaker is at the pitch of the glass that was poured for it, and a full set never misses one. | tunes.stet, speaker.stet, app.stet | Which set is played, turning a pitch into hertz, and the synthesizer are only tested. |
