@@ -33,3 +33,11 @@ test "there's no starting over in the middle of a pour" {
   tab.key_down("space")
   expect tab.is_disabled("Start over")
 }
+
+test "Space answers the question about starting over, after it has poured a glass" {
+  tab = start_game()
+  pour_for(tab, true_hold)
+  tab.click("Start over")
+  tab.press_in("Put them away", "space")
+  expect tab.count(role(:dialog)) == 0 and tab.is_visible("Start tuning")
+}
