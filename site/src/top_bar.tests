@@ -1,4 +1,4 @@
-import test_tabs { role }
+import test_tabs { BrowserTab, open_tab, role, wait }
 import ./cupboard { Cupboard }
 import ./player { KnownCupboard, QuietSpeaker, caption, pour_for, start_game, true_hold }
 import ./speaker { Speaker }
@@ -40,4 +40,48 @@ test "Space answers the question about starting over, after it has poured a glas
   tab.click("Start over")
   tab.press_in("Put them away", "space")
   expect tab.count(role(:dialog)) == 0 and tab.is_visible("Start tuning")
+}
+
+type EarlierPress = with_space | with_enter | too_brief | let_go_elsewhere
+
+fn press_earlier(tab: BrowserTab, press: EarlierPress) {
+  key = if press == :with_enter { "enter" } else { "space" }
+  tab.key_down(key)
+  wait(if press == :too_brief { 200ms } else { 1s })
+  if press == :let_go_elsewhere {
+    tab.hide()
+    wait(1s)
+    tab.show()
+  } else {
+    tab.key_up(key)
+  }
+
+  wait(600ms)
+}
+
+// Space pours while there's a dry glass, unless a dialog is in front of it.
+test "a key does what a click does, on every button and whatever was pressed before" {
+  set_time_limit(120s)
+  earlier: EarlierPress = each(:with_space, :with_enter, :too_brief, :let_go_elsewhere)
+  label = each("Start over", "Ears only", "Mute", "Next glass", "Cancel", "Put them away")
+  key = each("space", "enter")
+  is_in_dialog = label is "Cancel" | "Put them away"
+  if earlier == :too_brief and not is_in_dialog and (key == "space" or label == "Next glass") {
+    return
+  }
+
+  var screens = List<Text>()
+  for way in ["click", "key"] {
+    tab = open_tab("/", browser: way)
+    tab.set_frame_rate(5)
+    tab.click("Start tuning")
+    pour_for(tab, 1s)
+    tab.click("Next glass")
+    press_earlier(tab, earlier)
+    if is_in_dialog { tab.click("Start over") }
+    if way == "click" { tab.click(label) } else { tab.press_in(label, key) }
+    screens.push(tab.screen())
+  }
+
+  expect screens[1] == screens[0]
 }
