@@ -64,8 +64,13 @@ fn key_down(event: KeyEvent) {
   }
 }
 
+// A dialog keeps its keys from the page as they go down, so they aren't the bench's as they come up.
+fn key_up(event: KeyEvent) {
+  if game.screen == :bench and Window.find("dialog[open]", "").is_empty() { bench.key_up(event) }
+}
+
 view Page() {
-  <main class="dark" on.keydown={key_down(event)} on.keyup={bench.key_up(event)}>
+  <main class="dark" on.keydown={key_down(event)} on.keyup={key_up(event)}>
     <glassware.Gradients/>
     <TopBar/>
     match game.screen {

@@ -124,6 +124,6 @@ pub fn key_down(event: KeyEvent) {
 
 pub fn key_up(event: KeyEvent) {
   // A browser presses a button as Space comes up, and by then the next one may have the focus.
-  if event.key == " " and @is_space_for_pour and game.screen == :bench { event.prevent_default() }
+  if event.key == " " and @is_space_for_pour { event.prevent_default() }
   game.release(:key(event.key), event.time_stamp)
 }

@@ -42,27 +42,26 @@ test "Space answers the question about starting over, after it has poured a glas
   expect tab.count(role(:dialog)) == 0 and tab.is_visible("Start tuning")
 }
 
-type EarlierPress = with_space | with_enter | too_brief | let_go_elsewhere
+type EarlierPress = with_space | with_enter | too_brief | cut_short
 
 fn press_earlier(tab: BrowserTab, press: EarlierPress) {
   key = if press == :with_enter { "enter" } else { "space" }
   tab.key_down(key)
   wait(if press == :too_brief { 200ms } else { 1s })
-  if press == :let_go_elsewhere {
+  if press == :cut_short {
     tab.hide()
     wait(1s)
     tab.show()
-  } else {
-    tab.key_up(key)
   }
 
+  tab.key_up(key)
   wait(600ms)
 }
 
 // Space pours while there's a dry glass, unless a dialog is in front of it.
 test "a key does what a click does, on every button and whatever was pressed before" {
   set_time_limit(120s)
-  earlier: EarlierPress = each(:with_space, :with_enter, :too_brief, :let_go_elsewhere)
+  earlier: EarlierPress = each(:with_space, :with_enter, :too_brief, :cut_short)
   label = each("Start over", "Ears only", "Mute", "Next glass", "Cancel", "Put them away")
   key = each("space", "enter")
   is_in_dialog = label is "Cancel" | "Put them away"
