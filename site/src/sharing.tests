@@ -29,3 +29,12 @@ test "a link that's cut short says so, and the game can still start" {
   expect tab.has_text(css("body"), "That link's set of glasses is broken")
   expect tab.is_visible("Start tuning")
 }
+
+test "a link that has lost its last digits isn't taken for another set" {
+  tab = play_through(uneven_pours)
+  tab.click("Copy a link")
+  code = (tab.copied() else "").cut('?').1 else ""
+  friend = open_tab("/?{code[..code.size - 2]}")
+  expect friend.texts(css(".score")).is_empty()
+  expect friend.has_text(css("body"), "That link's set of glasses is broken")
+}
