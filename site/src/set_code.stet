@@ -49,3 +49,10 @@ pub proof fn a_link_gives_the_same_set(set: GlassSet) {
 
   if read(write(set)) is some(back) { glass_set.pours_decide_the_glasses(set, back, 8) }
 }
+
+// A link that loses its end on the way, wherever it's cut, is never taken for a set.
+pub proof fn a_link_that_is_cut_short_is_refused(set: GlassSet, start: Str) {
+  require set.finished.size == 8
+  require write(set).starts_with(start) and start.size < write(set).size
+  claim read(start) is none
+}
