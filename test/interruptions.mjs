@@ -33,7 +33,7 @@ async function leavingEndsThePour(tab, hold) {
   assert.deepEqual(await tab.texts(".caption h2"), ["It sings! 100 points"]);
 }
 
-const trueSet = `?set=${Array(8).fill("8400-70000").join("_")}`;
+const trueSet = `?set=a${Array(8).fill("8400-70000").join("_")}z`;
 
 async function refusedLinkIsShown(tab) {
   const shownLinks = () => tab.run(() => [...document.querySelectorAll("dialog[open] input")].map(field => field.value));

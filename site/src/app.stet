@@ -64,7 +64,7 @@ fn key_down(event: KeyEvent) {
   }
 }
 
-// A dialog keeps its keys from the page as they go down, so they aren't the bench's as they come up.
+// The page doesn't hear a key go down in a dialog, so it ignores one that comes up there.
 fn key_up(event: KeyEvent) {
   if game.screen == :bench and Window.find("dialog[open]", "").is_empty() { bench.key_up(event) }
 }

@@ -43,8 +43,8 @@ pub fn play_through(lateness: [Int]) -> BrowserTab {
 // reference.
 pub const uneven_pours = [1000, 0, -800, 0, 3000, 0, -400, 0]
 
-pub const uneven_link = "/?set=8400-72500_8400-70000_8400-68000_8400-70000"
-  + "_8400-77500_8400-70000_8400-69000_8400-70000"
+pub const uneven_link = "/?set=a8400-72500_8400-70000_8400-68000_8400-70000"
+  + "_8400-77500_8400-70000_8400-69000_8400-70000z"
 
 pub fn caption(tab: BrowserTab) -> List<Text> { tab.texts(css(".caption > *")) }
 

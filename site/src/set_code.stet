@@ -6,19 +6,31 @@ import ./glass_set { GlassSet, Pour }
 import ./jug { Water }
 import ./scale { glass_count }
 
-pub fn write(set: GlassSet) -> Text { set.finished.map(write_pour).join("_") }
+// A code runs from a to z, so that a lost end shows. They're letters, since a mail or chat program
+// leaves punctuation out of a link.
+pub fn write(set: GlassSet) -> Text { "a{write_pours(set)}z" }
+
+// Links that were sent before codes had their letters still open.
+pub fn read(code: Str) -> GlassSet? {
+  claim if result is some(set) { set.finished.size == 8 }
+
+  rest = code.strip_prefix("a") else return read_pours(code)
+  read_pours(try rest.strip_suffix("z"))
+}
+
+fn write_pours(set: GlassSet) -> Text { set.finished.map(write_pour).join("_") }
 
 fn write_pour(glass: Glass) -> Text {
-  claim not result.bytes.has('_')
+  claim not result.bytes.has('_') and not result.bytes.has('z')
   claim read_pour(result) == Pour { true_after: glass.true_after, water: glass.water }
 
   "{glass.true_after}-{glass.water}"
 }
 
 // A code holds pours and not pitches, so even one that's made up goes through the game's rules.
-pub fn read(code: Str) -> GlassSet? {
+fn read_pours(code: Str) -> GlassSet? {
   spec parts = code.bytes.parts('_')
-  claim if result is some(set) { set.finished.size == 8 }
+  claim if result is some(set) { set.finished.size == 8 and parts.size == 8 }
   claim if parts.size == 8
       and (every part in parts { read_pour(part) is some(pour) and pour.water > 0 }) {
     result is some(set)
@@ -47,7 +59,9 @@ pub proof fn a_link_gives_the_same_set(set: GlassSet) {
   require set.finished.size == 8
   claim read(write(set)) == set
 
-  if read(write(set)) is some(back) { glass_set.pours_decide_the_glasses(set, back, 8) }
+  prove read(write(set)) == read_pours(write_pours(set))
+
+  if read_pours(write_pours(set)) is some(back) { glass_set.pours_decide_the_glasses(set, back, 8) }
 }
 
 // A link that loses its end on the way, wherever it's cut, is never taken for a set.

@@ -5,9 +5,14 @@ test "a set reads back from its code" (pours: [Pour; 8]) {
 
 test "a code is refused unless it has eight possible pours" {
   seven = "8400-70000_".repeat(7)
-  expect read("{seven}8400-70000")?.score() == 800
+  expect read("a{seven}8400-70000z")?.score() == 800
   last = each("", "8400", "8400-0", "8400-100001", "8400--5", "100-70000", "x-y", "8400-1_8400-1")
-  expect read("{seven}{last}") is none
+  expect read("a{seven}{last}z") is none and read("{seven}{last}") is none
+}
+
+test "a code that was sent without its letters still reads as its set" {
+  pours = "8400-72500" + "_8400-70000".repeat(7)
+  expect read(pours)?.score() == 773 and read(pours) == read("a{pours}z")
 }
 
 test "no text makes the reader panic" (code: Text) { _ = read(code) }

@@ -46,5 +46,5 @@ export async function learnTrueHolds(tab) {
   await tab.run(() => { window.link = new Promise(resolve => navigator.clipboard.writeText = async text => resolve(text)); });
   await tab.click("Copy a link");
   const code = new URL(await tab.run(() => link)).searchParams.get("set");
-  return code.split("_").map(pour => parseInt(pour) / 1000);
+  return code.slice(1, -1).split("_").map(pour => parseInt(pour) / 1000);
 }
