@@ -90,6 +90,11 @@ class Tab {
     return this.send("Input.dispatchKeyEvent", { type, key: " ", code: "Space" });
   }
 
+  // Both go at once, so that a busy machine can't turn this into a hold.
+  press(key) {
+    return Promise.all(["keyDown", "keyUp"].map(type => this.send("Input.dispatchKeyEvent", { type, key, code: key })));
+  }
+
   texts(selector) {
     return this.run(selector => [...document.querySelectorAll(selector)].map(each => each.textContent), selector);
   }

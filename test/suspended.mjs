@@ -1,0 +1,44 @@
+#!/usr/bin/env node
+// Suspends the built page's sound, as a phone does for a call, and checks how it comes back. This
+// needs the browser's own audio context, so it runs in real time.
+import assert from "node:assert/strict";
+import { until, withTab } from "./support/chromium.mjs";
+
+// This runs in the page. After `takeCall`, the sound can't be resumed until the next press.
+function installPhone() {
+  let isRefusing = false;
+  for (const name of ["mousedown", "touchend", "keydown"]) addEventListener(name, () => { isRefusing = false; }, true);
+  window.AudioContext = class extends AudioContext {
+    constructor() {
+      super();
+      window.audio = this;
+    }
+
+    resume() {
+      return isRefusing ? Promise.reject(new DOMException("", "NotAllowedError")) : super.resume();
+    }
+  };
+  window.takeCall = () => (isRefusing = true, audio.suspend());
+}
+
+const isSounding = tab => tab.run(() => window.audio?.state == "running");
+
+async function takeCall(tab) {
+  await until(() => isSounding(tab), "The sound never starts.");
+  await tab.run(() => takeCall());
+}
+
+// The player has to hear the two glasses before spending the pour.
+async function aTapWakesTheBench(tab) {
+  await tab.visit();
+  await tab.click("Start tuning");
+  await takeCall(tab);
+  await tab.press("Enter");
+  await until(() => isSounding(tab), "The bench stays silent after a tap on the jug.");
+  assert.deepEqual(await tab.texts(".own .water"), []);
+}
+
+await withTab(async tab => {
+  await tab.prepare(installPhone);
+  await aTapWakesTheBench(tab);
+});
