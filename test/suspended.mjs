@@ -38,7 +38,38 @@ async function aTapWakesTheBench(tab) {
   assert.deepEqual(await tab.texts(".own .water"), []);
 }
 
+// None of these lands on a control, or asks for a sound.
+const corner = { x: 3, y: 3 };
+const presses = {
+  "a key": tab => tab.press("q"),
+  async "a click"(tab) {
+    for (const type of ["mousePressed", "mouseReleased"]) {
+      await tab.send("Input.dispatchMouseEvent", { type, ...corner, button: "left" });
+    }
+  },
+  async "a touch"(tab) {
+    await tab.send("Input.dispatchTouchEvent", { type: "touchStart", touchPoints: [corner] });
+    await tab.send("Input.dispatchTouchEvent", { type: "touchEnd", touchPoints: [] });
+  },
+};
+
+const trueSet = `?set=a${Array(8).fill("8400-70000").join("_")}z`;
+const screens = [["", "Play Do"], ["", "Show me how"], ["", "Start tuning"], [trueSet, "Play Do"]];
+
+async function anyPressWakesAnyScreen(tab) {
+  for (const [query, button] of screens) {
+    await tab.visit(query);
+    await tab.click(button);
+    for (const [name, press] of Object.entries(presses)) {
+      await takeCall(tab);
+      await press(tab);
+      await until(() => isSounding(tab), `After "${button}", ${name} doesn't bring the sound back.`);
+    }
+  }
+}
+
 await withTab(async tab => {
   await tab.prepare(installPhone);
+  await anyPressWakesAnyScreen(tab);
   await aTapWakesTheBench(tab);
 });
