@@ -68,8 +68,21 @@ async function anyPressWakesAnyScreen(tab) {
   }
 }
 
+// Where the browser allows it, coming back to the page is enough.
+async function comingBackWakesTheBench(tab) {
+  await tab.visit();
+  await tab.click("Start tuning");
+  await until(() => isSounding(tab), "The sound never starts.");
+  await tab.run(async () => {
+    await audio.suspend();
+    document.dispatchEvent(new Event("visibilitychange", { bubbles: true }));
+  });
+  await until(() => isSounding(tab), "The bench stays silent when the player comes back.");
+}
+
 await withTab(async tab => {
   await tab.prepare(installPhone);
   await anyPressWakesAnyScreen(tab);
   await aTapWakesTheBench(tab);
+  await comingBackWakesTheBench(tab);
 });

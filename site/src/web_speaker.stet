@@ -19,11 +19,23 @@ fn open_studio() -> Studio? {
     @studio = Studio { context, master, hall: synth.hall(master), trickle: synth.trickle(master) }
   }
 
-  if @studio?.context is some(context) and context.state != :running { resume(context) }
+  wake()
   @studio
 }
 
-// A phone suspends a page's sound for a call, and may refuse to resume it until the next press.
+fn wake() {
+  if @studio?.context is some(context) and context.state != :running { resume(context) }
+}
+
+// A phone suspends a page's sound for a call, and may refuse to resume it until the next press. A
+// finger counts as one only when it lifts.
+task wake_on_return {
+  loop {
+    await Window.wait_for(["visibilitychange", "keydown", "mousedown", "touchend"])
+    wake()
+  }
+}
+
 action resume(context: AudioContext) {
   restart if running
 
