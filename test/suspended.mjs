@@ -2,6 +2,7 @@
 // Suspends the built page's sound, as a phone does for a call, and checks how it comes back. This
 // needs the browser's own audio context, so it runs in real time.
 import assert from "node:assert/strict";
+import { setTimeout as sleep } from "node:timers/promises";
 import { until, withTab } from "./support/chromium.mjs";
 
 // This runs in the page. After `takeCall`, the sound can't be resumed until the next press.
@@ -12,6 +13,12 @@ function installPhone() {
     constructor() {
       super();
       window.audio = this;
+      this.tap = new AnalyserNode(this, { fftSize: 32768 });
+      this.tap.connect(super.destination);
+    }
+
+    get destination() {
+      return this.tap;
     }
 
     resume() {
@@ -26,6 +33,17 @@ const isSounding = tab => tab.run(() => window.audio?.state == "running");
 async function takeCall(tab) {
   await until(() => isSounding(tab), "The sound never starts.");
   await tab.run(() => takeCall());
+}
+
+// The loudest sample of the next half second, or of just before it, by the audio's own clock.
+async function peak(tab) {
+  const end = await tab.run(() => audio.currentTime + 0.5);
+  await until(() => tab.run(end => audio.currentTime > end, end), "The sound stays suspended.");
+  return tab.run(() => {
+    const samples = new Float32Array(audio.tap.fftSize);
+    audio.tap.getFloatTimeDomainData(samples);
+    return samples.reduce((most, sample) => Math.max(most, Math.abs(sample)), 0);
+  });
 }
 
 // The player has to hear the two glasses before spending the pour.
@@ -80,9 +98,24 @@ async function comingBackWakesTheBench(tab) {
   await until(() => isSounding(tab), "The bench stays silent when the player comes back.");
 }
 
+async function missedNotesStayMissed(tab) {
+  await tab.visit(trueSet);
+  await tab.click("Play Do");
+  await until(async () => await peak(tab) < 0.001, "The glass never stops ringing.");
+  await takeCall(tab);
+  await tab.click("Can-Can");
+  await sleep(3000);
+  await tab.click("Stop");
+  await sleep(1200);
+  await tab.press("q");
+  const loudest = await peak(tab);
+  assert(loudest < 0.001, `Notes that were missed sound later, and peak at ${loudest}.`);
+}
+
 await withTab(async tab => {
   await tab.prepare(installPhone);
   await anyPressWakesAnyScreen(tab);
   await aTapWakesTheBench(tab);
   await comingBackWakesTheBench(tab);
+  await missedNotesStayMissed(tab);
 });
