@@ -5,10 +5,18 @@ import assert from "node:assert/strict";
 import { setTimeout as sleep } from "node:timers/promises";
 import { until, withTab } from "./support/chromium.mjs";
 
-// This runs in the page. After `takeCall`, the sound can't be resumed until the next press.
+// This runs in the page. After `takeCall`, the sound can't be resumed until the next press. A
+// browser either rejects a request to resume it, or leaves that waiting.
 function installPhone() {
-  let isRefusing = false;
-  for (const name of ["mousedown", "touchend", "keydown"]) addEventListener(name, () => { isRefusing = false; }, true);
+  let refuse;
+  let pressed = Promise.withResolvers();
+  for (const name of ["mousedown", "touchend", "keydown"]) {
+    addEventListener(name, () => (refuse = null, pressed.resolve()), true);
+  }
+  const refusals = {
+    rejects: () => Promise.reject(new DOMException("", "NotAllowedError")),
+    waits: () => pressed.promise.then(() => audio.resume()),
+  };
   window.AudioContext = class extends AudioContext {
     constructor() {
       super();
@@ -22,17 +30,20 @@ function installPhone() {
     }
 
     resume() {
-      return isRefusing ? Promise.reject(new DOMException("", "NotAllowedError")) : super.resume();
+      return refuse ? refuse() : super.resume();
     }
   };
-  window.takeCall = () => (isRefusing = true, audio.suspend());
+  window.takeCall = refusal => {
+    [refuse, pressed] = [refusals[refusal], Promise.withResolvers()];
+    return audio.suspend();
+  };
 }
 
 const isSounding = tab => tab.run(() => window.audio?.state == "running");
 
-async function takeCall(tab) {
+async function takeCall(tab, refusal = "rejects") {
   await until(() => isSounding(tab), "The sound never starts.");
-  await tab.run(() => takeCall());
+  await tab.run(refusal => takeCall(refusal), refusal);
 }
 
 // The loudest sample of the next half second, or of just before it, by the audio's own clock.
@@ -98,18 +109,25 @@ async function comingBackWakesTheBench(tab) {
   await until(() => isSounding(tab), "The bench stays silent when the player comes back.");
 }
 
-async function missedNotesStayMissed(tab) {
+// Every kind of sound is asked for during the call, and is over by the end of it.
+async function missedSoundsStayMissed(tab, refusal) {
   await tab.visit(trueSet);
   await tab.click("Play Do");
   await until(async () => await peak(tab) < 0.001, "The glass never stops ringing.");
-  await takeCall(tab);
+  await takeCall(tab, refusal);
   await tab.click("Can-Can");
   await sleep(3000);
-  await tab.click("Stop");
+  for (const button of ["Stop", "Play Mi", "Tune your own", "Start over", "Show me how", "Start over"]) {
+    await tab.click(button);
+  }
   await sleep(1200);
   await tab.press("q");
   const loudest = await peak(tab);
-  assert(loudest < 0.001, `Notes that were missed sound later, and peak at ${loudest}.`);
+  assert(loudest < 0.001, `When the browser ${refusal}, sounds that were missed come later, and peak at ${loudest}.`);
+
+  await takeCall(tab, refusal);
+  await tab.press("5");
+  assert(await peak(tab) > 0.05, `When the browser ${refusal}, the note that brings the sound back isn't heard.`);
 }
 
 await withTab(async tab => {
@@ -117,5 +135,5 @@ await withTab(async tab => {
   await anyPressWakesAnyScreen(tab);
   await aTapWakesTheBench(tab);
   await comingBackWakesTheBench(tab);
-  await missedNotesStayMissed(tab);
+  for (const refusal of ["waits", "rejects"]) await missedSoundsStayMissed(tab, refusal);
 });
