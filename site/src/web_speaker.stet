@@ -42,6 +42,24 @@ action resume(context: AudioContext) {
   await context.resume() catch _ {}
 }
 
+// Suspended sound would save up every note, and play them all at once when it came back. So a note
+// waits here instead, and is dropped if it's over by then.
+action ring_note(hertz: F64, seconds: F64, loudness: F64) {
+  overlap if running
+
+  Studio { context, hall, .. } = open_studio() else return
+  var seconds_left = seconds
+
+  // A new studio can be slow to start, and its first note is worth hearing late.
+  if context.state != :running and context.current_time > 0.0 {
+    asked_at = Clock.monotonic()
+    await context.resume() catch _ { return }
+    seconds_left -= F64((Clock.monotonic() - asked_at).ms()) / 1000.0
+  }
+
+  if seconds_left > 0.0 { synth.ring(hall, hertz, seconds_left, loudness) }
+}
+
 fn stop_singing() {
   if @singers.take() is some(old_singers) { old_singers.stop() }
 }
@@ -75,10 +93,7 @@ pub WebSpeaker is Speaker {
     set_flow(duet?.flow else 0.0)
   }
 
-  fn ring(self, hertz: F64, seconds: F64, loudness: F64) {
-    hall = open_studio()?.hall else return
-    synth.ring(hall, hertz, seconds, loudness)
-  }
+  fn ring(self, hertz: F64, seconds: F64, loudness: F64) { ring_note(hertz, seconds, loudness) }
 
   fn set_muted(self, is_muted: Bool) {
     set_volume(if is_muted { 0.0 } else { 1.0 })
