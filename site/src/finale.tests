@@ -112,3 +112,21 @@ test "each tune is played whole and in time, and lights the glasses that it soun
   expect heard().size == tune.chords().sum(chord => chord.notes.size)
   expect tab.is_visible("Play this set")
 }
+
+test "a double tap on Hear them play doesn't swap in the perfect set" {
+  tab = start_game()
+  tab.resize(375, 667)
+  for turn in 0..8 {
+    pour_for(tab, 600ms)
+    if turn < 7 { tab.click("Next glass") }
+  }
+
+  tab.point_at("Hear them play", 200.0, 40.0)
+  for _ in 0..2 {
+    tab.pointer_down()
+    tab.pointer_up()
+    wait(200ms)
+  }
+
+  expect tab.texts(css(".programme p")) == ["These are the very pitches that were poured."]
+}
