@@ -1,3 +1,5 @@
+.settling { pointer-events: none }
+
 h1 { font-size: clamp(1.8rem, 4.5vw, 2.8rem) }
 .score b { font: 1.7rem/1 var(--font-heading); color: var(--gold) }
 .best { color: var(--dim) }

@@ -11,7 +11,7 @@ import ./tunes { Tune }
 import ./wording
 
 pub view Finale() {
-  <section class="screen">
+  <section class="screen" class.settling={game.settle.running}>
     <hgroup>
       if game.is_friends_set {
         <p>"Someone tuned these glasses by ear, and sent them to you."</p>

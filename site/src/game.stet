@@ -53,6 +53,7 @@ pub fn finish() {
   score = @set.score()
   @saved_best.change(best => best = max(best, score))
   @screen = :finale
+  settle()
 }
 
 pub fn move_on() {
@@ -86,8 +87,8 @@ fn put_jug_down() {
   if not @was_too_brief { settle() }
 }
 
-// The next button appears just where the pour button was. It waits for this, so that the lifting
-// finger can't press it.
+// A button that appears just where the last one was waits for this, so that a lifting finger or a
+// double tap can't press it.
 pub action settle() {
   restart if running
 

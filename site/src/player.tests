@@ -36,6 +36,8 @@ pub fn play_through(lateness: [Int]) -> BrowserTab {
     tab.click(if turn < 7 { "Next glass" } else { "Hear them play" })
   }
 
+  // The last screen takes presses after this, and its tune hasn't begun yet.
+  wait(550ms)
   tab
 }
 

@@ -1,3 +1,4 @@
+/* The buttons keep to the end, so that none moves under a finger when Start over goes. */
 header { display: flex; align-items: center; justify-content: end; gap: 0.25rem; padding: 0.6rem 1.25rem }
 
 .title { margin-right: auto; font: 1.2rem var(--font-heading) }
@@ -7,7 +8,7 @@ button { font-size: 0.9rem; color: var(--dim) }
 button[aria-pressed=true] { color: var(--gold) }
 
 @media (max-width: 40rem) {
-  header { justify-content: center; gap: 0; padding: 0.4rem 0 }
+  header { gap: 0; padding: 0.4rem 0.3rem }
   button { padding-inline: 0.6rem; font-size: 0.85rem }
   .title { display: none }
 }
