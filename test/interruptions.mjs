@@ -33,6 +33,23 @@ async function leavingEndsThePour(tab, hold) {
   assert.deepEqual(await tab.texts(".caption h2"), ["It sings! 100 points"]);
 }
 
+// The pour is true just as the left button comes up, while the right one is still down.
+async function anotherButtonKeepsNoPourGoing(tab, hold) {
+  await tab.visit();
+  await tab.click("Start tuning");
+  await tab.wait(0.1);
+  const { x, y } = await tab.run(() => document.querySelector(".pour").getBoundingClientRect().toJSON());
+  const mouse = (type, button, buttons) => tab.send("Input.dispatchMouseEvent", { type, button, buttons, x: x + 60, y: y + 20 });
+  await mouse("mousePressed", "left", 1);
+  await tab.wait(hold);
+  await mouse("mousePressed", "right", 3);
+  await mouse("mouseReleased", "left", 2);
+  await tab.wait(1);
+  await mouse("mouseReleased", "right", 0);
+  await tab.wait(0.1);
+  assert.deepEqual(await tab.texts(".caption h2"), ["It sings! 100 points"]);
+}
+
 const trueSet = `?set=a${Array(8).fill("8400-70000").join("_")}z`;
 
 async function refusedLinkIsShown(tab) {
@@ -60,6 +77,7 @@ async function playMuted(tab) {
 const sound = await record(async tab => {
   const [hold] = await learnTrueHolds(tab);
   await leavingEndsThePour(tab, hold);
+  await anotherButtonKeepsNoPourGoing(tab, hold);
   await refusedLinkIsShown(tab);
   await playMuted(tab);
 });
