@@ -33,21 +33,31 @@ async function leavingEndsThePour(tab, hold) {
   assert.deepEqual(await tab.texts(".caption h2"), ["It sings! 100 points"]);
 }
 
-// The pour is true just as the left button comes up, while the right one is still down.
-async function anotherButtonKeepsNoPourGoing(tab, hold) {
+// The pour is true just as the left button comes up. Another goes down during it, and comes up
+// before or after that, with the mouse still on the jug's button or off it.
+async function onlyTheLeftButtonPours(tab, hold, { other, liftsFirst, slidesOff }) {
   await tab.visit();
   await tab.click("Start tuning");
   await tab.wait(0.1);
-  const { x, y } = await tab.run(() => document.querySelector(".pour").getBoundingClientRect().toJSON());
-  const mouse = (type, button, buttons) => tab.send("Input.dispatchMouseEvent", { type, button, buttons, x: x + 60, y: y + 20 });
-  await mouse("mousePressed", "left", 1);
-  await tab.wait(hold);
-  await mouse("mousePressed", "right", 3);
-  await mouse("mouseReleased", "left", 2);
+  const box = await tab.run(() => document.querySelector(".pour").getBoundingClientRect().toJSON());
+  let [y, buttons] = [box.y + 20, 0];
+  const mouse = (type, button) => {
+    if (type != "mouseMoved") buttons ^= { left: 1, right: 2, middle: 4 }[button];
+    return tab.send("Input.dispatchMouseEvent", { type, button, buttons, x: box.x + 60, y });
+  };
+
+  await mouse("mousePressed", "left");
   await tab.wait(1);
-  await mouse("mouseReleased", "right", 0);
+  if (slidesOff) y -= 200;
+  await mouse("mouseMoved", "left");
+  await mouse("mousePressed", other);
+  if (liftsFirst) await mouse("mouseReleased", other);
+  await tab.wait(hold - 1);
+  await mouse("mouseReleased", "left");
+  await tab.wait(1);
+  if (!liftsFirst) await mouse("mouseReleased", other);
   await tab.wait(0.1);
-  assert.deepEqual(await tab.texts(".caption h2"), ["It sings! 100 points"]);
+  assert.deepEqual(await tab.texts(".caption h2"), ["It sings! 100 points"], JSON.stringify({ other, liftsFirst, slidesOff }));
 }
 
 const trueSet = `?set=a${Array(8).fill("8400-70000").join("_")}z`;
@@ -77,7 +87,11 @@ async function playMuted(tab) {
 const sound = await record(async tab => {
   const [hold] = await learnTrueHolds(tab);
   await leavingEndsThePour(tab, hold);
-  await anotherButtonKeepsNoPourGoing(tab, hold);
+  for (const other of ["right", "middle"]) {
+    for (const liftsFirst of [true, false]) {
+      for (const slidesOff of [false, true]) await onlyTheLeftButtonPours(tab, hold, { other, liftsFirst, slidesOff });
+    }
+  }
   await refusedLinkIsShown(tab);
   await playMuted(tab);
 });
