@@ -63,16 +63,22 @@ view Outcome(glass: Glass) {
   <p>{wording.outcome(glass)}</p>
 }
 
-// Having `on.pointermove` makes the button follow a pointer that slides off it.
+fn grip_of(event: PointerEvent) -> game.Grip {
+  if event.touch or event.pen { :pointer(event.id) } else { :mouse }
+}
+
+// Having `on.pointermove` makes the button follow a pointer that slides off it. A mouse sends no
+// `pointerup` until all of its buttons are up.
 view PourButton() {
   <button
     class="primary grand pour"
     class.held={game.is_holding}
     autofocus
-    on.pointerdown={if event.button == 0 { game.press(:pointer(event.id), event.time_stamp) }}
+    on.pointerdown={if event.button == 0 { game.press(grip_of(event), event.time_stamp) }}
     on.pointermove={}
-    on.pointerup={game.release(:pointer(event.id), event.time_stamp)}
-    on.pointercancel={game.release(:pointer(event.id), event.time_stamp)}
+    on.pointerup={game.release(grip_of(event), event.time_stamp)}
+    on.mouseup={if event.button == 0 { game.release(:mouse, event.time_stamp) }}
+    on.pointercancel={game.release(grip_of(event), event.time_stamp)}
     on.contextmenu.prevent={}
     on.keydown.enter={if not event.repeat { game.press(:key("Enter"), event.time_stamp) }}
   >

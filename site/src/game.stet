@@ -7,8 +7,8 @@ import ./jug
 
 pub type Screen = welcome | lesson | bench | finale
 
-// Only the pointer or the key that began a pour can end it by letting go.
-pub type Grip = pointer(id: Int) | key(name: Text)
+// Only what began a pour can end it by letting go. A `pointer` is a finger or a pen.
+pub type Grip = mouse | pointer(id: Int) | key(name: Text)
 
 // `since` is on the clock that events and frames share, in milliseconds.
 data Hold { grip: Grip, since: F64 }
