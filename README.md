@@ -7,6 +7,13 @@ Tune eight singing wineglasses by ear, each against the last, then hear a melody
     stet prove             # the proofs
     stet release           # writes the site to site/dist
 
+## Questions for the owner
+
+- **Should a set outlast a reload?** A reload drops it without asking, and so does Start over on the last screen. Its score counts as a best only once Hear them play is pressed. The page could ask first, or keep the finished glasses.
+- **Should leaving the window spend the pour?** It ends the pour where it is, so a call or a pop-up can ruin a glass. Letting the player go on would give that glass a second pour.
+- **Should the score allow for late sound?** It doesn't. Wireless headphones that are 0.2 seconds behind cost about 5 to 8 points a glass.
+- **Should there be a way to pour without holding?** A click alone pours nothing, which shuts out someone who can't hold a button down. One click could start the pour, and another end it.
+
 ## How to play
 
 Turn your sound on. Two glasses sing together, and throb because they're out of tune. **Hold the button, or Space, to pour,** and let go when the throb slows to a stop. **Show me how** pours a spare glass for you first. A knot of light between the glasses goes still along with the throb, and **Ears only** hides it.
@@ -19,8 +26,10 @@ After eight glasses, a tune plays on them, and a chart shows where the tuning dr
 - The throb isn't an effect. Each glass sounds its note and the one harmonic that it shares with the other, and those two interfere.
 - A glass's dry pitch is picked when its turn comes, to suit its real reference. With fixed glasses, earlier mistakes could put a true pour out of reach. A glass comes true after a random 5.5 to 14.5 seconds.
 - A pour is worth 100 points, less one for each quarter of a cent that it's off. Cents are shown cut to tenths, so the table's sums can look a tenth out.
-- The jug takes 0.4 seconds to tip. A shorter press spills nothing, and isn't the glass's pour. Leaving the window ends a pour where it is.
-- The browser keeps your best score and Ears only. A reload drops the set that you're tuning, or have just finished.
+- The jug takes 0.4 seconds to tip. A shorter press spills nothing, and isn't the glass's pour.
+- The browser keeps your best score and Ears only.
+- If the browser suspends the sound, as a phone does for a call, any press brings it back. A tune goes on meanwhile, and the notes that it misses are skipped.
+- A link's code runs from `a` to `z`, and is refused if its end is lost. An older link without those letters still opens, but a cut in its last number can't be seen.
 
 ## The rules, and how they're checked
 
@@ -31,12 +40,12 @@ These hold of the game's model, where pitches are whole thousandths of a cent.
 | Rule | Where | Where the proof stops |
 |-|-|-|
 | More water always lowers the pitch, in every shape of glass. Holding longer always pours more, from when the jug has tipped until the glass is full. | glass.stet, jug.stet | How fast the pitch falls is only tested. |
-| Water can't be taken out, and each glass gets exactly one pour. Every finished glass has water in it. No method of a set changes a finished glass, or swaps or drains the one under the jug, and that covers methods that are added later. | glass_set.stet | That letting go ends the pour is only tested, and so is when the page starts a new set. |
-| A set gets water only from the function that times the hold, or in being made from a list of pours. | app.stet | When that function runs, and how much it adds, are only tested. |
+| Water can't be taken out, and each glass gets exactly one pour. Every finished glass has water in it. No method of a set changes a finished glass, or swaps or drains the one under the jug, and that covers methods that are added later. | glass_set.stet | It's only tested that letting go ends the pour, and that the page keeps one set for a whole game and never puts another in its place. |
+| A set's `fill_to` is called only to follow the hold, or to make a set from a list of pours. | app.stet | How much a hold adds is only tested. A new way of adding water, written in glass_set.stet, would get past the proof. |
 | Each glass's reference is the real pitch of the one before, so its drift is the sum of all the slips so far. | glass_set.stet | That the two glasses sing at those pitches is only tested. |
 | A pour is scored against that reference, and a set scores what its pours would have with no drift to inherit. Stopping nearer to true, on the same side, never earns less, and some length of hold always earns all 100. | glass.stet, glass_set.stet | What the page shows of the score is only tested. |
-| Every note that's asked of the speaker is at the pitch of the glass that was poured for it, and a full set never misses one. | tunes.stet, speaker.stet, app.stet | Which set is played, turning a pitch into hertz, and the synthesizer are only tested. |
-| A finished set's code reads back as the very same glasses. No code, however it's made up, gives a set that breaks these rules, or makes the reader panic. | set_code.stet | Putting the code in a link and taking it out are only tested. |
+| Each note of a tune, or of a glass that's touched, is asked of the speaker at the pitch that was poured for it. A full set has a glass for every note. | tunes.stet, speaker.stet, app.stet | Which set is played, turning a pitch into hertz, and the synthesizer are only tested. |
+| A finished set's code reads back as the very same glasses, and is refused if it's cut short anywhere. No code, however it's made up, gives a set that breaks these rules, or makes the reader panic. | set_code.stet | Putting the code in a link and taking it out are only tested. |
 | No two glasses have the same shape, and eight true intervals arrive at the scale's pure pitches. | glass.stet, scale.stet | That the shapes are drawn differently, and that those pitches are the just ratios, are only tested. |
 
 No rule relies on a check at run time. The code for a glass, a set and a set's code is proved not to panic. Some arithmetic and indexes elsewhere keep their guards.
@@ -52,14 +61,16 @@ The scripts in test/ play the built page in Chromium, and measure the samples th
 | The throb can be heard. It's over half as deep as it could be, at the rate that the slip calls for, and it stands out from the water. | duets.mjs, throb.mjs |
 | The throb slows as each interval comes true, and is then still, without the two glasses canceling. | throb.mjs |
 | Every note of all three tunes is within a cent of what its glass sang on the bench, and no tune clips. | tunes.mjs |
-| Leaving the window ends a pour where it is. Mute works before the first sound, and a link that can't be copied is shown. | interruptions.mjs |
+| Leaving the window ends a pour where it is, and so does lifting the left mouse button while another is down. Mute works before the first sound, and a link that can't be copied is shown. | interruptions.mjs |
 | The page sounds in real time too, falls silent when it should, and comes back after the browser suspends its audio. | listen.mjs |
+| Any press brings suspended sound back, on every screen, and what was missed doesn't sound late. The script stands in for a phone's refusal to resume. | suspended.mjs |
 
-All but listen.mjs move the page's clock themselves, and have Chromium render the sound in step, so a busy machine doesn't change what they measure. Each plays one fixed draw of glasses. Nobody has yet judged the sound by ear.
+All but the last two move the page's clock themselves, and have Chromium render the sound in step, so a busy machine doesn't change what they measure. Each plays one fixed draw of glasses. Nobody has yet judged the sound by ear.
 
 ### Tested, on the page
 
 - That the page feeds the model the right presses, by mouse, key and touch, and through interruptions. game.tests also plays whole games of random presses.
+- That Space and Enter press the bench's buttons as a click does, except where Space pours, and that a double tap sets nothing off on the next screen.
 - That the closing tune is played on your set, whole and in time.
 - What the captions, the chart and the table show.
 - Links, the best score, and fitting a phone.
