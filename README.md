@@ -7,18 +7,26 @@ Tune eight singing wineglasses by ear, each against the last, then hear a melody
     stet prove             # the proofs
     stet release           # writes the site to site/dist
 
-## Questions for the owner
-
-- **Should a set outlast a reload?** A reload drops it without asking, and so does Start over on the last screen. Its score counts as a best only once Hear them play is pressed. The page could ask first, or keep the finished glasses.
-- **Should leaving the window spend the pour?** It ends the pour where it is, so a call or a pop-up can ruin a glass. Letting the player go on would give that glass a second pour.
-- **Should the score allow for late sound?** It doesn't. Wireless headphones that are 0.2 seconds behind cost about 5 to 8 points a glass.
-- **Should there be a way to pour without holding?** A click alone pours nothing, which shuts out someone who can't hold a button down. One click could start the pour, and another end it.
-
 ## How to play
 
 Turn your sound on. Two glasses sing together, and throb because they're out of tune. **Hold the button, or Space, to pour,** and let go when the throb slows to a stop. **Show me how** pours a spare glass for you first. A knot of light between the glasses goes still along with the throb, and **Ears only** hides it.
 
 After eight glasses, a tune plays on them, and a chart shows where the tuning drifted. You can play the glasses by clicking or with the keys 1 to 8, choose another tune, hear a perfect set for comparison, or copy a link that lets a friend play yours.
+
+## Pouring and scoring
+
+- **Tap to pour** is for someone who can't hold a button. One press starts the pour and the next stops it, by mouse, touch, Space, Enter or a screen reader's click, in any mix. A press counts as it goes down, and the time between the two pours just what a hold would. The switch is off at first, and can't change during a pour.
+- Leaving the window spends the pour, in either way of pouring, and the result says that you left.
+- The score measures the glass as it really is, and makes no allowance for late sound. The first screen warns that wireless headphones can lag.
+- A score counts toward your best as soon as the eighth pour ends. Neither a set of 0 points nor a friend's is ever a best.
+
+## A set outlasts a reload
+
+- A reload returns to the bench or the last screen, with the same glasses and any result that was showing. During a pour, it counts as leaving the page.
+- Both glasses sing again before any water runs. If the browser needs a press first, the page asks for one that pours nothing. No tune starts by itself.
+- Start over and Tune a new set drop the kept set, and Start over asks first once a glass is tuned. Opening a friend's link doesn't drop it.
+- A set belongs to its tab, and a new tab starts afresh.
+- If what was kept is damaged, the page opens at the first screen. If nothing can be kept, the game still plays.
 
 ## Choices that the brief left open
 
