@@ -27,14 +27,26 @@ pub fn pour_for(tab: BrowserTab, time: Duration) {
   wait(600ms)
 }
 
-// Each pour is let go this many milliseconds late.
-pub fn play_through(lateness: [Int]) -> BrowserTab {
-  tab = start_game()
+// A fake speaker can't be reached from a tab that's unloading, so this one is hidden first.
+pub fn reload(tab: BrowserTab) {
+  tab.hide()
+  tab.reload()
+  tab.show()
+}
+
+// Each pour is let go this many milliseconds late. The last one's result is left showing.
+pub fn pour_set(tab: BrowserTab, lateness: [Int]) {
   tab.set_frame_rate(1)
   for turn, late in lateness {
+    if turn > 0 { tab.click("Next glass") }
     pour_for(tab, true_hold + Duration.from_ms(late))
-    tab.click(if turn < 7 { "Next glass" } else { "Hear them play" })
   }
+}
+
+pub fn play_through(lateness: [Int]) -> BrowserTab {
+  tab = start_game()
+  pour_set(tab, lateness)
+  tab.click("Hear them play")
 
   // The last screen takes presses after this, and its tune hasn't begun yet.
   wait(550ms)
