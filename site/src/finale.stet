@@ -33,13 +33,11 @@ pub view Finale() {
 }
 
 view Best() {
-  <small class="best">
-    if game.best_score > game.set.score() {
-      "Your best is {game.best_score}."
-    } else {
-      "That's your best yet."
-    }
-  </small>
+  if game.best_score > game.set.score() {
+    <small class="best">"Your best is {game.best_score}."</small>
+  } else if game.set.score() > 0 {
+    <small class="best">"That's your best yet."</small>
+  }
 }
 
 view Programme() {

@@ -77,7 +77,7 @@ test "the glasses on the first screen play by click and by key" {
 test "the best score is kept, and neither a worse set nor a friend's replaces it" {
   set_time_limit(120s)
   first = play_through(List.filled(8, 4000))
-  expect first.texts(css(".score, .best")) == ["0 of 800 points", "That's your best yet."]
+  expect first.texts(css(".score, .best")) == ["0 of 800 points"]
   second = play_through(uneven_pours)
   expect second.texts(css(".best")) == ["That's your best yet."]
   friend = open_tab("/?set={List.filled(8, "8400-70000").join("_")}")

@@ -50,8 +50,6 @@ pub fn open_lesson() { @screen = :lesson }
 pub fn leave() { @screen = :welcome }
 
 pub fn finish() {
-  score = @set.score()
-  @saved_best.change(best => best = max(best, score))
   @screen = :finale
   settle()
 }
@@ -85,6 +83,13 @@ fn put_jug_down() {
   @set.end_pour()
   @was_too_brief = @set.open is not none
   if not @was_too_brief { settle() }
+  count_score()
+}
+
+fn count_score() {
+  if not @set.is_complete() { return }
+  score = @set.score()
+  @saved_best.change(best => best = max(best, score))
 }
 
 // A button that appears just where the last one was waits for this, so that a lifting finger or a
