@@ -111,6 +111,19 @@ test "leaving the tab ends the pour, and doesn't flood the glass" {
   expect caption(tab)[0] == "It sings! 100 points"
 }
 
+test "a player who leaves in the middle of a pour isn't told that they let go" {
+  tab = start_game()
+  tab.set_frame_rate(60)
+  tab.key_down("space")
+  wait(7400ms)
+  tab.hide()
+  tab.show()
+  expect caption(tab) == [
+    "A gentle waver. 73 points",
+    "Do is 6.8 cents sharp: the pour ended when you left the page.",
+  ]
+}
+
 test "the keyboard alone pours and moves on, and a repeating key pours nothing more" {
   key = each("space", "enter")
   tab = start_game()
