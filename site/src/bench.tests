@@ -124,6 +124,27 @@ test "a player who leaves in the middle of a pour isn't told that they let go" {
   ]
 }
 
+// A phone takes the finger away from the page before it shows a call or another app.
+test "an interrupted pour ends at that very moment and says why, whatever it scored" {
+  (hold, measure) = each(
+    (7400ms, "6.8 cents sharp"),
+    (8300ms, "0.6 cents sharp"),
+    (true_hold, "dead true"),
+    (9400ms, "6.9 cents flat"),
+    (30s, "91.3 cents flat"),
+  )
+  is_touch = each(false, true)
+  tab = start_game()
+  tab.set_frame_rate(1)
+  if is_touch { tab.finger_down("Hold to pour", 60.0, 20.0) } else { tab.key_down("space") }
+  wait(hold)
+  if is_touch { tab.cancel_touch() }
+  tab.hide()
+  wait(2s)
+  tab.show()
+  expect caption(tab)[1] == "Do is {measure}: the pour ended when you left the page."
+}
+
 test "the keyboard alone pours and moves on, and a repeating key pours nothing more" {
   key = each("space", "enter")
   tab = start_game()

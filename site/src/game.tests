@@ -25,12 +25,14 @@ data Model {
   held: Int = 0,
   holds: List<Int> = [],
   has_dry_glass: Bool = true,
+  was_left: Bool = false,
 }
 
-fn Model.end_hold(edit self) {
+fn Model.end_hold(edit self, by_leaving: Bool = false) {
   if @pouring is not none and @held > 400 {
     @holds.push(@held)
     @has_dry_glass = false
+    @was_left = by_leaving
   }
 
   @pouring = none
@@ -61,7 +63,7 @@ fn take_step(tab: BrowserTab, edit model: Model, step: Step) {
       tab.hide()
       wait(2s)
       tab.show()
-      model.end_hold()
+      model.end_hold(by_leaving: true)
     }
     :next_glass if not model.has_dry_glass and not model.down.has(:mouse) => {
       wait(600ms)
@@ -92,6 +94,7 @@ test "each glass gets one pour, as long as the press that began it" {
       note = scale.tuning_order[model.holds.size - 1]
       slip = Glass { note, reference: 0, true_after: 8400, water }.slip()
       expect tab.has_text(css(".caption"), " is {wording.sharp_or_flat(slip)}")
+      expect tab.has_text(css(".caption"), "you left the page") == model.was_left
     }
   }
 }
