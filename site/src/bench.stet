@@ -60,7 +60,7 @@ view Outcome(glass: Glass) {
   <h2>
     "{wording.verdict(glass.points())} " <em>{glass.points().with_noun("point", "points")}</em>
   </h2>
-  <p>{wording.outcome(glass)}</p>
+  <p>{wording.outcome(glass, game.was_left)}</p>
 }
 
 fn grip_of(event: PointerEvent) -> game.Grip {
@@ -78,7 +78,7 @@ view PourButton() {
     on.pointermove={}
     on.pointerup={game.release(grip_of(event), event.time_stamp)}
     on.mouseup={if event.button == 0 { game.release(:mouse, event.time_stamp) }}
-    on.pointercancel={game.release(grip_of(event), event.time_stamp)}
+    on.pointercancel={game.lose_grip(grip_of(event), event.time_stamp)}
     on.contextmenu.prevent={}
     on.keydown.enter={if not event.repeat { game.press(:key("Enter"), event.time_stamp) }}
   >

@@ -95,7 +95,7 @@ test "an interrupted touch ends the pour where it was" {
   wait(7400ms)
   tab.cancel_touch()
   wait(30s)
-  expect caption(tab)[1] == "Do is 6.8 cents sharp: you let go early."
+  expect caption(tab)[1] == "Do is 6.8 cents sharp: the pour ended when you left the page."
 }
 
 test "leaving the tab ends the pour, and doesn't flood the glass" {

@@ -1,4 +1,5 @@
 // The game in progress: which screen shows, the set so far, and the hold on the jug.
+import browser
 import storage
 import ./cupboard { Cupboard }
 import ./glass { Glass }
@@ -19,6 +20,9 @@ pub var is_friends_set = false
 var hold: Hold? = none
 pub var held_for = 0
 pub var was_too_brief = false
+
+// Whether the latest pour was ended by leaving the page, and not by the player's hand.
+pub var was_left = false
 
 live saved_best = storage.slot("best-score", 0)
 pub live best_score = @saved_best.value
@@ -66,9 +70,12 @@ pub fn press(grip: Grip, now: F64) {
 }
 
 pub fn release(grip: Grip, now: F64) {
-  if @hold?.grip != grip { return }
-  pour_until(now)
-  put_jug_down()
+  if @hold?.grip == grip { put_jug_down(now) }
+}
+
+// A phone takes a finger away from the page before it shows a call or another app.
+pub fn lose_grip(grip: Grip, now: F64) {
+  if @hold?.grip == grip { put_jug_down(now, by_leaving: true) }
 }
 
 fn pour_until(now: F64) {
@@ -77,7 +84,9 @@ fn pour_until(now: F64) {
   @set.fill_to(jug.water_after(@held_for))
 }
 
-fn put_jug_down() {
+fn put_jug_down(now: F64, by_leaving: Bool = false) {
+  pour_until(now)
+  @was_left = by_leaving
   @hold = none
   @held_for = 0
   @set.end_pour()
@@ -111,5 +120,5 @@ task notice_leaving {
   run while @is_holding
 
   await Window.wait_for(["blur", "visibilitychange"])
-  put_jug_down()
+  put_jug_down(window.performance.now(), by_leaving: true)
 }

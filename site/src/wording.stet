@@ -31,8 +31,9 @@ pub table verdict(points: Int) -> Str {
 pub fn reference_name(reference: Glass?) -> Text { reference?.note.label else "the maker's glass" }
 
 // What became of a pour, and which way to lean next time.
-pub fn outcome(glass: Glass) -> Text {
+pub fn outcome(glass: Glass, was_left: Bool) -> Text {
   measure = "{glass.note.label} is {sharp_or_flat(glass.slip())}"
+  if was_left { return "{measure}: the pour ended when you left the page." }
   if glass.points() >= 94 { return "{measure}." }
   "{measure}: you let go {if glass.slip() > 0 { "early" } else { "late" }}."
 }
