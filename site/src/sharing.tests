@@ -24,6 +24,18 @@ test "a friend's set waits to be played, and sounds as it was poured" {
   expect tab.texts(css(".progress b")) == List.filled(8, "·")
 }
 
+test "slips that are too small to show aren't named, though they add up to a drift" {
+  (water, story) = each(
+    (
+      69_975,
+      "No pour slipped by as much as a tenth of a cent. Re ended up furthest from the pure scale, 0.5 cents sharp.",
+    ),
+    (70_000, "It didn't. Every glass is dead true."),
+  )
+  tab = open_tab("/?set=a{List.filled(8, "8400-{water}").join("_")}z")
+  expect tab.texts(css(".score, .story")) == ["800 of 800 points", story]
+}
+
 test "a link that's cut short says so, and the game can still start" {
   tab = open_tab("/?set=8400-72500_84")
   expect tab.has_text(css("body"), "That link's set of glasses is broken")
