@@ -29,6 +29,20 @@ test "the story has words for a late slip, and for none" {
   expect story_of([70_000, 70_000]) == "It didn't. Every glass is dead true."
 }
 
+// About 35 parts of water make a tenth of a cent, so these fall on both sides of that.
+type NearlyTrue = Int where 69_955 <= it <= 70_045
+
+test "the story names a slip or a drift just when the table shows one" (waters: [NearlyTrue; 8]) {
+  glasses = glass_set.poured(waters.map(water => Pour { true_after: 8400, water })).finished
+  shows_slip = glasses.any(glass => signed(glass.slip()) != "0.0")
+  shows_drift = glasses.any(glass => signed(glass.drift()) != "0.0")
+  told = story(glasses)
+  expect told.contains("dead true") == not shows_drift
+  expect told.contains("ended up furthest") == shows_drift
+  expect told.contains("The biggest slip") == (shows_drift and shows_slip)
+  expect told.contains("No pour slipped") == (shows_drift and not shows_slip)
+}
+
 test "each rank runs up to the next" {
   for lowest in [320, 520, 650, 740] { expect rank(lowest - 1) != rank(lowest) }
   for (lowest, highest) in [(0, 319), (320, 519), (520, 649), (650, 739), (740, 800)] {
