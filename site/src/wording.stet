@@ -48,9 +48,18 @@ pub table rank(score: Int) -> Str {
 
 // Names the worst pour, and the glass that ended up furthest out. They're often not the same one.
 pub fn story(glasses: [Glass]) -> Text {
-  worst = glasses.max_by(glass => glass.slip().abs()) else return ""
   furthest = glasses.max_by(glass => glass.drift().abs()) else return ""
   if is_too_small_to_show(furthest.drift()) { return "It didn't. Every glass is dead true." }
+
+  "{biggest_slip(glasses)} "
+    + "{furthest.note.label} ended up furthest from the pure scale, {sharp_or_flat(furthest.drift())}."
+}
+
+fn biggest_slip(glasses: [Glass]) -> Text {
+  worst = glasses.max_by(glass => glass.slip().abs()) else return ""
+  if is_too_small_to_show(worst.slip()) {
+    return "No pour slipped by as much as a tenth of a cent."
+  }
 
   heirs = glasses.size - 1 - (glasses.find(worst) else panic("it came from this list"))
   legacy = match heirs {
@@ -59,6 +68,5 @@ pub fn story(glasses: [Glass]) -> Text {
     else => "which the {heirs} glasses after it inherited"
   }
 
-  "The biggest slip was {worst.note.label}, {sharp_or_flat(worst.slip())}, {legacy}. "
-    + "{furthest.note.label} ended up furthest from the pure scale, {sharp_or_flat(furthest.drift())}."
+  "The biggest slip was {worst.note.label}, {sharp_or_flat(worst.slip())}, {legacy}."
 }
