@@ -1,6 +1,7 @@
 // The set of glasses as it's being tuned. Only this file can change one.
 must not panic
 
+import json { Json }
 import ./glass { Glass, TrueTime }
 import ./jug { Water }
 import ./scale { Note, Pitch, glass_count, tuning_order }
@@ -116,13 +117,24 @@ pub proof fn drift_is_the_sum_of_slips(set: GlassSet, turn: Int) {
 
 // All that's needed to make a glass again.
 pub data Pour { true_after: TrueTime, water: Water }
+pub Pour is Json
 
-// Makes a set by the same steps as a player does.
+fn pour_of(glass: Glass) -> Pour { Pour { true_after: glass.true_after, water: glass.water } }
+
+// There's one for each glass, including the one under the jug.
+pub fn GlassSet.pours(self) -> List<Pour> {
+  var pours = @finished.map(pour_of)
+  if @open is some(glass) { pours.push(pour_of(glass)) }
+  pours
+}
+
+// Makes a set by the same steps as a player does. A last glass that has no water is left waiting.
 pub fn poured(pours: [Pour]) -> GlassSet {
-  claim if pours.size <= 8 and (every pour in pours { pour.water > 0 }) {
-    result.open is none
-      and result.finished.size == pours.size
-      and (every turn in 0..pours.size {
+  spec wet = if pours.last()?.water == 0 { pours.size - 1 } else { pours.size }
+  claim if pours.size <= 8 and (every turn in 0..wet { pours[turn].water > 0 }) {
+    result.open.map(pour_of) == pours.get(wet)
+      and result.finished.size == wet
+      and (every turn in 0..wet {
         result.finished[turn].water == pours[turn].water
           and result.finished[turn].true_after == pours[turn].true_after
       })
@@ -155,4 +167,17 @@ pub proof fn pours_decide_the_glasses(a: GlassSet, b: GlassSet, count: Int) {
   claim every turn in 0..count { a.finished[turn] == b.finished[turn] }
 
   if count > 0 { pours_decide_the_glasses(a, b, count - 1) }
+}
+
+// A set's own pours make that set again, except that a glass with water in it is finished.
+pub proof fn pouring_again_gives_the_same_glasses(set: GlassSet) {
+  spec again = poured(set.pours())
+  claim again.pours() == set.pours()
+  claim if set.open is some(glass) and glass.water > 0 {
+    again.finished == set.finished + [glass] and again.open is none
+  } else {
+    again == set
+  }
+
+  pours_decide_the_glasses(set, again, set.finished.size)
 }
