@@ -9,6 +9,7 @@ import ./finale { Finale }
 import ./game
 import ./glassware
 import ./glass_set { GlassSet }
+import ./keeping
 import ./lesson { Lesson }
 import ./recital
 import ./speaker { Duet, Speaker }
@@ -41,6 +42,13 @@ task keep_singing {
   restart on @duet
 
   Speaker.sing(@duet)
+}
+
+task notice_sound {
+  run while game.is_unheard and game.screen == :bench
+
+  while Speaker.is_blocked() { await sleep(50ms) }
+  game.hear()
 }
 
 task keep_volume {

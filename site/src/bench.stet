@@ -23,7 +23,13 @@ pub view Bench() {
     <div class="caption" role="status">
       if game.set.open is none { <Outcome glass={glass}/> } else { <Advice glass={glass}/> }
     </div>
-    if game.set.open is none { <NextButton/> } else { <PourButton/> }
+    if game.set.open is none {
+      <NextButton/>
+    } else if game.is_unheard {
+      <ListenButton/>
+    } else {
+      <PourButton/>
+    }
   </section>
 }
 
@@ -41,7 +47,10 @@ view Progress() {
 }
 
 view Advice(glass: Glass) {
-  if game.was_too_brief {
+  if game.is_unheard {
+    <h2>"Your set is as you left it."</h2>
+    <p>"Your browser needs a press before the glasses can sing."</p>
+  } else if game.was_too_brief {
     <h2>"Not a drop yet."</h2>
     <p>"Keep the button held down for the whole pour."</p>
   } else if glass.water == jug.brim {
@@ -61,6 +70,13 @@ view Outcome(glass: Glass) {
     "{wording.verdict(glass.points())} " <em>{glass.points().with_noun("point", "points")}</em>
   </h2>
   <p>{wording.outcome(glass, game.was_left)}</p>
+}
+
+view ListenButton() {
+  <button class="grand" autofocus on.click={game.hear()}>
+    <Icon name={icons.volume_2}/>
+    "Hear the glasses"
+  </button>
 }
 
 fn grip_of(event: PointerEvent) -> game.Grip {
@@ -124,7 +140,7 @@ pub fn key_down(event: KeyEvent) {
     event.prevent_default()
   } else if event.key == " " and game.set.open is not none {
     event.prevent_default()
-    game.press(:key(" "), event.time_stamp)
+    if game.is_unheard { game.hear() } else { game.press(:key(" "), event.time_stamp) }
   }
 }
 

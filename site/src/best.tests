@@ -18,6 +18,15 @@ test "a set counts as the best though the page is reloaded before it's heard" {
     == ["0 of 800 points", "Your best is 100."]
 }
 
+test "a set counts as the best though it's put away before it's heard" {
+  tab = start_game()
+  pour_set(tab, [1000, 0, 0, 0, 0, 0, 0, 0])
+  for label in ["Start over", "Put them away", "Start tuning"] { tab.click(label) }
+  pour_set(tab, worthless_pours)
+  tab.click("Hear them play")
+  expect tab.texts(css(".score, .best")) == ["0 of 800 points", "Your best is 773."]
+}
+
 test "a set of no points isn't called a best" {
   expect play_through(worthless_pours).texts(css(".score, .best")) == ["0 of 800 points"]
 }

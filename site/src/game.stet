@@ -5,6 +5,7 @@ import ./cupboard { Cupboard }
 import ./glass { Glass }
 import ./glass_set { GlassSet }
 import ./jug
+import ./place { Place }
 
 pub type Screen = welcome | lesson | bench | finale
 
@@ -15,8 +16,8 @@ pub type Grip = mouse | pointer(id: Int) | key(name: Text)
 data Hold { grip: Grip, since: F64 }
 
 pub var screen = Screen.welcome
-pub var set = GlassSet()
-pub var is_friends_set = false
+pub var own_set = GlassSet()
+var friends_set: GlassSet? = none
 var hold: Hold? = none
 pub var held_for = 0
 pub var was_too_brief = false
@@ -24,8 +25,21 @@ pub var was_too_brief = false
 // Whether the latest pour was ended by leaving the page, and not by the player's hand.
 pub var was_left = false
 
+// A dry glass has come back after a reload, and takes no water until it can be heard.
+pub var is_unheard = false
+
 live saved_best = storage.slot("best-score", 0)
 pub live best_score = @saved_best.value
+
+// The set that's on show. The player's own waits behind a friend's.
+pub live set = @friends_set else @own_set
+pub live is_friends_set = @friends_set is not none
+
+pub live own_place: Place? = if @own_set == GlassSet() {
+  none
+} else {
+  Place { set: @own_set, was_left: @was_left or @is_holding, is_on_last_screen: @screen == :finale }
+}
 
 pub live is_holding = @hold is not none
 
@@ -37,21 +51,39 @@ pub live glass: Glass? = if @set.open is none { @set.finished.last() } else { @s
 pub live reference: Glass? = @set.finished.get(@turn - 1)
 
 pub fn start() {
-  @set = GlassSet()
-  @is_friends_set = false
+  @own_set = GlassSet()
+  @friends_set = none
   @screen = :bench
   move_on()
 }
 
 pub fn receive(sent: GlassSet) {
-  @set = sent
-  @is_friends_set = true
+  @friends_set = sent
   @screen = :finale
 }
 
+pub fn return_to(kept: Place?) {
+  @own_set = kept?.set else GlassSet()
+  @was_left = kept?.was_left else false
+  @was_too_brief = false
+  @is_unheard = @own_set.open is not none
+  count_score()
+  if @is_friends_set { return }
+  @screen = match kept {
+    some(it) => if it.is_on_last_screen { :finale } else { :bench }
+    none => :welcome
+  }
+}
+
+pub fn hear() { @is_unheard = false }
+
 pub fn open_lesson() { @screen = :lesson }
 
-pub fn leave() { @screen = :welcome }
+pub fn leave() {
+  @own_set = GlassSet()
+  @friends_set = none
+  @screen = :welcome
+}
 
 pub fn finish() {
   @screen = :finale
@@ -60,11 +92,12 @@ pub fn finish() {
 
 pub fn move_on() {
   @was_too_brief = false
-  @set.take_glass(Cupboard.pick())
+  @is_unheard = false
+  @own_set.take_glass(Cupboard.pick())
 }
 
 pub fn press(grip: Grip, now: F64) {
-  if @is_holding or @set.open is none { return }
+  if @is_holding or @is_unheard or @set.open is none { return }
   @hold = Hold { grip, since: now }
   @was_too_brief = false
 }
@@ -81,7 +114,7 @@ pub fn lose_grip(grip: Grip, now: F64) {
 fn pour_until(now: F64) {
   since = @hold?.since else return
   @held_for = (now - since).round().to_int_clamped(0, jug.filling_time)
-  @set.fill_to(jug.water_after(@held_for))
+  @own_set.fill_to(jug.water_after(@held_for))
 }
 
 fn put_jug_down(now: F64, by_leaving: Bool = false) {
@@ -89,15 +122,15 @@ fn put_jug_down(now: F64, by_leaving: Bool = false) {
   @was_left = by_leaving
   @hold = none
   @held_for = 0
-  @set.end_pour()
+  @own_set.end_pour()
   @was_too_brief = @set.open is not none
   if not @was_too_brief { settle() }
   count_score()
 }
 
 fn count_score() {
-  if not @set.is_complete() { return }
-  score = @set.score()
+  if not @own_set.is_complete() { return }
+  score = @own_set.score()
   @saved_best.change(best => best = max(best, score))
 }
 
@@ -116,9 +149,10 @@ task pour {
 }
 
 // A button that's let go in another window is never reported, so the pour ends on leaving this one.
+// A reload starts with "beforeunload", and the old page runs on until the new one has arrived.
 task notice_leaving {
   run while @is_holding
 
-  await Window.wait_for(["blur", "visibilitychange"])
+  await Window.wait_for(["blur", "visibilitychange", "beforeunload"])
   put_jug_down(window.performance.now(), by_leaving: true)
 }

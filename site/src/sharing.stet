@@ -16,7 +16,7 @@ task open_sent_set {
   }
 
   // The address keeps the set for as long as it's on show, so that a reload finds it again.
-  await until game.screen != :finale
+  await until not game.is_friends_set
   router.replace("?")
 }
 

@@ -18,6 +18,9 @@ pub port Speaker {
   // Sounds one note of a tune. Its loudness is from 0 to 1.
   ring(hertz: F64, seconds: F64, loudness: F64)
   set_muted(is_muted: Bool)
+
+  // Whether the browser is keeping the sound from starting, as it may until there's been a press.
+  is_blocked() -> Bool
 }
 
 pub fn duet(glass: Glass, held_for: Int) -> Duet {

@@ -13,8 +13,7 @@ pub live is_ears_only = @saved_ears_only.value
 action start_over() {
   skip if running
 
-  has_work = game.screen == :bench and not game.set.finished.is_empty()
-  if has_work {
+  if not game.own_set.finished.is_empty() {
     detail = "The glasses that you've tuned will be put away."
     if not await dialog.confirm("Start over?", detail: detail, accept: "Put them away") { return }
   }

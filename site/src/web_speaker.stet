@@ -28,10 +28,10 @@ fn wake() {
 }
 
 // A phone suspends a page's sound for a call, and may refuse to resume it until the next press. A
-// finger counts as one only when it lifts.
+// finger counts as one only when it lifts, and a screen reader may send only a click.
 task wake_on_return {
   loop {
-    await Window.wait_for(["visibilitychange", "keydown", "mousedown", "touchend"])
+    await Window.wait_for(["visibilitychange", "keydown", "mousedown", "touchend", "click"])
     wake()
   }
 }
@@ -98,4 +98,6 @@ pub WebSpeaker is Speaker {
   fn set_muted(self, is_muted: Bool) {
     set_volume(if is_muted { 0.0 } else { 1.0 })
   }
+
+  fn is_blocked(self) -> Bool { open_studio() is some(opened) and opened.context.state != :running }
 }

@@ -50,6 +50,9 @@ export async function until(isDone, complaint) {
 }
 
 class Tab {
+  // Whether the browser takes a call of `run` for a press, and so allows sound after it.
+  runsAsPress = true;
+
   constructor(send, address) {
     Object.assign(this, { send, address });
   }
@@ -57,7 +60,7 @@ class Tab {
   // Calls a function in the page. It's sent as text, so it can use only its arguments.
   async run(code, ...args) {
     const expression = `(${code})(...${JSON.stringify(args)})`;
-    const reply = await this.send("Runtime.evaluate", { expression, awaitPromise: true, returnByValue: true, userGesture: true });
+    const reply = await this.send("Runtime.evaluate", { expression, awaitPromise: true, returnByValue: true, userGesture: this.runsAsPress });
     assert(!reply.exceptionDetails, reply.result.description);
     return reply.result.value;
   }
@@ -69,11 +72,25 @@ class Tab {
   }
 
   // The mark shows when the old page has gone, so that no later step lands on it.
-  async visit(query = "") {
+  async load(method, params) {
     await this.run(() => { window.isOldPage = true; });
-    await this.send("Page.navigate", { url: this.address + query });
+    await this.send(method, params);
     const hasLoaded = () => !window.isOldPage && document.readyState == "complete";
     await until(() => this.run(hasLoaded).catch(() => false), "The page doesn't load.");
+  }
+
+  // Opens the page as a new tab would, without any set that this one has kept.
+  async visit(query = "") {
+    await this.run(() => { if (location.protocol == "http:") sessionStorage.clear(); });
+    await this.goTo(query);
+  }
+
+  goTo(query = "") {
+    return this.load("Page.navigate", { url: this.address + query });
+  }
+
+  reload() {
+    return this.load("Page.reload");
   }
 
   async click(label) {

@@ -1,0 +1,34 @@
+// Keeps the player's place in the tab's own storage, so that a set outlasts a reload.
+import ./game
+import ./place
+
+const key = "place"
+
+// What the tab held when this page last read or wrote it.
+var kept: Text? = none
+
+// Back can revive an old page just as it was, though a later one has poured more glasses since.
+task come_back {
+  loop {
+    found = Storage.get(:session, key)
+    if found != @kept {
+      game.return_to(if found is some(text) { place.read(text) } else { none })
+      @kept = found
+    }
+
+    await Window.wait_for(["pageshow"])
+  }
+}
+
+// This follows a pour frame by frame, since a page isn't always told that it's going.
+task keep {
+  run while not game.is_friends_set
+  restart on game.own_place
+
+  // An older place would come back with less water, so it's better to have none.
+  if not Storage.set(:session, key, game.own_place.map(place.write)) {
+    _ = Storage.set(:session, key, none)
+  }
+
+  @kept = Storage.get(:session, key)
+}

@@ -1,0 +1,203 @@
+import test_tabs { BrowserTab, css, open_blank_tab, open_tab, role, wait }
+import ./cupboard { Cupboard }
+import ./player {
+  KnownCupboard, QuietSpeaker, caption, play_through, pour_for, pour_set, reload, start_game,
+  true_hold,
+}
+import ./speaker { Speaker }
+
+with test_tabs, Cupboard = KnownCupboard {}, Speaker = QuietSpeaker {}
+
+const late_do = [1000, 0, 0, 0, 0, 0, 0, 0]
+const friends_link = "/?set=a{List.filled(8, "8400-69975").join("_")}z"
+
+fn points(tab: BrowserTab) -> List<Text> {
+  tab.texts(css(".progress b")).filter(shown => shown != "·")
+}
+
+fn with_three_glasses() -> BrowserTab {
+  tab = start_game()
+  pour_set(tab, late_do[..3])
+  tab
+}
+
+fn expect_no_change_on_reload(tab: BrowserTab) {
+  before = (tab.screen(), Speaker.sing.calls.last()?.args.duet)
+  reload(tab)
+  expect (tab.screen(), Speaker.sing.calls.last()?.args.duet) == before
+}
+
+test "a reload between any two steps of a game changes nothing that's seen or heard" {
+  tab = start_game()
+  for turn in 0..8 {
+    expect_no_change_on_reload(tab)
+    tab.key_down("space")
+    wait(6s + 600ms * turn)
+    if turn % 3 == 1 { reload(tab) }
+    tab.key_up("space")
+    wait(600ms)
+    expect_no_change_on_reload(tab)
+    tab.click(if turn < 7 { "Next glass" } else { "Hear them play" })
+  }
+
+  expect Cupboard.pick.calls.size == 8
+}
+
+test "a reload during a pour ends it there, and the glass takes no more" {
+  tab = start_game()
+  tab.key_down("space")
+  wait(7400ms)
+  reload(tab)
+  wait(2s)
+  tab.key_up("space")
+  expect caption(tab) == [
+    "A gentle waver. 73 points",
+    "Do is 6.8 cents sharp: the pour ended when you left the page.",
+  ]
+  expect tab.texts(css("section button")) == ["Next glass"]
+}
+
+test "a page that's lost in the middle of a pour, with no warning, loses no water" {
+  lost = start_game()
+  pour_set(lost, late_do[..7])
+  lost.click("Next glass")
+  lost.set_frame_rate(60)
+  lost.key_down("space")
+  wait(true_hold)
+  tab = open_blank_tab(browser: "restored")
+  tab.store(:session, key, lost.stored(:session, key))
+  tab.visit("/")
+  expect caption(tab)[1] == "Re is dead true: the pour ended when you left the page."
+  expect tab.stored(:local, "best-score") == "773"
+}
+
+test "a reload before the jug has tipped leaves the pour still to come" {
+  tab = start_game()
+  tab.key_down("space")
+  wait(300ms)
+  reload(tab)
+  tab.key_up("space")
+  expect tab.count(css(".own .water")) == 0
+  pour_for(tab, true_hold)
+  expect caption(tab) == ["It sings! 100 points", "Do is dead true."]
+}
+
+test "the dry glass that was waiting comes back, and no other is picked" {
+  tab = start_game()
+  pour_for(tab, 9400ms)
+  tab.click("Next glass")
+  reload(tab)
+  expect points(tab) == ["73"] and tab.count(css(".own .water")) == 0
+  expect Speaker.sing.calls.last()?.args.duet?.reference.hertz.round_to(2) == 382.45
+  pour_for(tab, true_hold)
+  expect points(tab) == ["73", "100"] and Cupboard.pick.calls.size == 2
+}
+
+test "if the sound needs a press, that one pours nothing, however long it's held"
+    with Speaker = QuietSpeaker { needs_press: true } {
+  way = each("space", "enter", "mouse")
+  tab = start_game()
+  reload(tab)
+  expect tab.texts(css("section button")) == ["Hear the glasses"]
+  if way == "mouse" {
+    tab.click("Hear the glasses")
+  } else {
+    tab.key_down(way)
+    wait(1s)
+    tab.key_repeat(way)
+    wait(1s)
+    tab.key_up(way)
+  }
+
+  wait(1s)
+  expect tab.count(css(".own .water")) == 0 and tab.is_focused("Hold to pour")
+  pour_for(tab, true_hold)
+  expect points(tab) == ["100"]
+}
+
+test "the last screen comes back as the player's own, and waits to be played" {
+  tab = play_through(late_do)
+  rows = tab.texts(css("tbody tr"))
+  wait(2s)
+  reload(tab)
+  so_far = Speaker.ring.calls.size
+  wait(5s)
+  expect Speaker.ring.calls.size == so_far
+  expect rows.size == 8 and tab.texts(css("tbody tr")) == rows
+  expect tab.texts(css(".score, .best, .primary"))
+    == ["773 of 800 points", "That's your best yet.", "Tune a new set"]
+  tab.click("Play this set")
+  wait(6s)
+  expect Speaker.ring.calls[so_far..].any(call => call.args.hertz.round_to(2) == 382.45)
+}
+
+test "Start over on the last screen asks first, and drops the set only on a yes" {
+  tab = play_through(late_do)
+  tab.click("Start over")
+  tab.click("Cancel")
+  reload(tab)
+  expect tab.texts(css(".score")) == ["773 of 800 points"]
+  tab.click("Start over")
+  tab.click("Put them away")
+  reload(tab)
+  expect tab.is_visible("Show me how")
+}
+
+test "Tune a new set drops the old one" {
+  tab = play_through(late_do)
+  tab.click("Tune a new set")
+  reload(tab)
+  expect caption(tab)[0] == "Glass 1 of 8, the burgundy glass" and points(tab).is_empty()
+}
+
+test "opening a friend's link leaves the kept set alone, and a new tab starts afresh" {
+  tab = with_three_glasses()
+  tab.hide()
+  tab.visit(friends_link)
+  reload(tab)
+  expect tab.texts(css(".score, .best, .primary")) == ["800 of 800 points", "Tune your own"]
+  expect tab.stored(:local, "best-score") is none
+  tab.hide()
+  tab.visit("/")
+  expect points(tab) == ["73", "100", "100"]
+  expect open_tab("/").is_visible("Show me how")
+}
+
+test "a broken link says so, and shows the kept set" {
+  tab = play_through(late_do)
+  tab.hide()
+  tab.visit("/?set=a84")
+  tab.show()
+  expect tab.has_text(css("body"), "That link's set of glasses is broken")
+  expect tab.texts(css(".score")) == ["773 of 800 points"] and not tab.address().contains("set=")
+}
+
+test "Start over on a friend's set asks only if the player has glasses to lose" {
+  fresh = open_tab(friends_link)
+  fresh.click("Start over")
+  expect fresh.count(role(:dialog)) == 0 and fresh.is_visible("Show me how")
+  tab = with_three_glasses()
+  tab.hide()
+  tab.visit(friends_link)
+  tab.show()
+  tab.click("Start over")
+  tab.click("Put them away")
+  reload(tab)
+  expect tab.is_visible("Show me how")
+}
+
+test "a damaged set opens at the first screen" {
+  tab = open_blank_tab()
+  tab.store(:session, key, each("", "null", "\{}", `{"pours":[{"true_after":8400,"wat`))
+  tab.visit("/")
+  expect tab.is_visible("Show me how") and tab.count(role(:alert)) == 0
+}
+
+test "the game plays on when nothing more can be kept, and an older set doesn't come back" {
+  tab = start_game()
+  tab.set_storage_full(true)
+  pour_set(tab, late_do[..2])
+  expect points(tab) == ["73", "100"]
+  reload(tab)
+  expect tab.is_visible("Show me how")
+}

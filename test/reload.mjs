@@ -1,0 +1,76 @@
+#!/usr/bin/env node
+// Reloads the built page in real time, with the browser's own storage, history and rule on sound.
+import assert from "node:assert/strict";
+import { setTimeout as sleep } from "node:timers/promises";
+import { until, withTab } from "./support/chromium.mjs";
+import { expectTone, installTap, record, shifted } from "./support/live_sound.mjs";
+
+const friendsLink = `?set=a${Array(8).fill("8400-70000").join("_")}z`;
+
+// Do was poured for 9.4 seconds, and High Do is dry.
+const keptPlace = JSON.stringify({
+  pours: [{ true_after: 8400, water: 72_500 }, { true_after: 8400, water: 0 }],
+  sum: 89_300, was_left: false, is_on_last_screen: false,
+});
+
+async function untilShown(tab, selector, words) {
+  await until(async () => (await tab.texts(selector)).join().includes(words), `The page doesn't show "${words}".`);
+}
+
+async function startPouring(tab) {
+  await untilShown(tab, ".pour", "Hold to pour");
+  await tab.space("keyDown");
+  await until(async () => (await tab.texts(".own .water")).length > 0, "No water runs.");
+}
+
+// This has to come first, while the browser hasn't seen a press.
+async function bothGlassesSingFirst(tab) {
+  await tab.visit();
+  await tab.run(text => sessionStorage.setItem("place", text), keptPlace);
+  await tab.reload();
+  await sleep(500);
+  assert.deepEqual(await tab.texts("section button"), ["Hear the glasses"]);
+  await tab.space("keyDown");
+  const sound = await tab.run(record, 1.5);
+  await tab.space("keyUp");
+
+  // The dry thistle is 159.444 cents sharp.
+  for (const hertz of [382.45, shifted(764.906, 159.444)]) expectTone(sound, hertz);
+  assert.deepEqual(await tab.texts(".own .water"), []);
+}
+
+// Space is still down afterward, and repeats. The simulated browser would send that as a new press.
+async function aReloadEndsThePour(tab) {
+  await startPouring(tab);
+  await tab.reload();
+  await untilShown(tab, ".caption", "the pour ended when you left the page.");
+  await tab.send("Input.dispatchKeyEvent", { type: "keyDown", key: " ", code: "Space", autoRepeat: true });
+  await tab.space("keyUp");
+  assert.deepEqual(await tab.texts("section button"), ["Next glass"]);
+}
+
+// Back revives the first page, which last saw Fa dry.
+async function backGivesNoSecondPour(tab) {
+  await tab.click("Next glass");
+  await untilShown(tab, "h1", "Tune Fa");
+  await tab.goTo(friendsLink);
+  await untilShown(tab, ".score", "800");
+  await tab.goTo();
+  await untilShown(tab, "h1", "Tune Fa");
+  await tab.press("q");
+  await startPouring(tab);
+  await tab.space("keyUp");
+  await untilShown(tab, ".caption", "you let go early");
+  const [caption] = await tab.texts(".caption");
+  await tab.run(() => { setTimeout(() => history.go(-2)); });
+  await until(() => tab.run(() => window.isOldPage).catch(() => false), "Back doesn't revive the first page.");
+  await untilShown(tab, ".caption", caption);
+}
+
+await withTab(async tab => {
+  tab.runsAsPress = false;
+  await tab.prepare(installTap);
+  await bothGlassesSingFirst(tab);
+  await aReloadEndsThePour(tab);
+  await backGivesNoSecondPour(tab);
+});
