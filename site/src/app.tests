@@ -22,8 +22,17 @@ test "Ears only hides the knot, and is remembered" {
   expect tab.count(css(".knot")) == 0
 }
 
+test "the top bar's four buttons fit side by side on a phone" {
+  width = each(320, 375, 450, 641)
+  tab = open_tab(uneven_link)
+  tab.resize(width, 568)
+  boxes = tab.bounding_boxes(css("header button"))
+  expect boxes.size == 4 and not tab.overflows_horizontally(css("header button"))
+  expect boxes.all(box => box.x >= 0.0 and box.x + box.width <= F64(width) and box.y == boxes[0].y)
+}
+
 test "every screen fits a phone, and the pour button needs no scrolling" {
-  (width, height) = each((360, 640), (780, 360))
+  (width, height) = each((320, 568), (360, 640), (780, 360))
   tab = open_tab(uneven_link)
   tab.set_frame_rate(5)
   tab.resize(width, height)

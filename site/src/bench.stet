@@ -1,4 +1,5 @@
 // The screen where the glasses are tuned.
+import browser
 import icons { Icon }
 import ./game
 import ./glass { Glass }
@@ -11,7 +12,7 @@ import ./wording
 pub view Bench() {
   glass = game.glass else return
 
-  <section class="screen fitted">
+  <section class="screen fitted" on.pointerup={@lifted_at = event.time_stamp} on.mouseup={@lifted_at = event.time_stamp}>
     <hgroup>
       <h1>
         "Tune " <em class="note-{glass.note.name}">{glass.note.label}</em>
@@ -83,23 +84,51 @@ fn grip_of(event: PointerEvent) -> game.Grip {
   if event.touch or event.pen { :pointer(event.id) } else { :mouse }
 }
 
+// When a pointer last came up on the bench, until its click has come.
+var lifted_at: F64? = none
+
+// A pointer's click comes right after it lifts, and a bare one comes alone. `click_count` can't tell
+// them apart, since screen readers differ in what they put there.
+fn is_from_pointer(click: PointerEvent) -> Bool {
+  @lifted_at.take() is some(time) and click.time_stamp - time < 100.0
+}
+
+// The focus comes to the button, so that Enter can stop a pour that something else started.
+fn press(grip: game.Grip, now: F64) {
+  game.press(grip, now)
+  if game.is_holding { Window.focus("pour") }
+}
+
 // Having `on.pointermove` makes the button follow a pointer that slides off it. A mouse sends no
 // `pointerup` until all of its buttons are up.
 view PourButton() {
+  var appeared_at = window.performance.now()
+
+  // A double tap on the button that was here before mustn't leave the jug running. The browser
+  // counts the taps only after the second has gone down.
+  fn undo_double_tap(event: PointerEvent) {
+    if event.click_count > 1 and event.time_stamp - @appeared_at < 500.0 and game.set.open?.water == 0 {
+      game.release(:latch, event.time_stamp)
+    }
+  }
+
   <button
+    id="pour"
     class="primary grand pour"
     class.held={game.is_holding}
     autofocus
-    on.pointerdown={if event.button == 0 { game.press(grip_of(event), event.time_stamp) }}
+    on.pointerdown={if event.button == 0 { press(grip_of(event), event.time_stamp) }}
+    on.mousedown={undo_double_tap(event)}
     on.pointermove={}
     on.pointerup={game.release(grip_of(event), event.time_stamp)}
     on.mouseup={if event.button == 0 { game.release(:mouse, event.time_stamp) }}
     on.pointercancel={game.lose_grip(grip_of(event), event.time_stamp)}
     on.contextmenu.prevent={}
-    on.keydown.enter={if not event.repeat { game.press(:key("Enter"), event.time_stamp) }}
+    on.keydown.enter.prevent={if not event.repeat { press(:key("Enter"), event.time_stamp) }}
+    on.click={if not is_from_pointer(event) and game.is_tap_to_pour { press(:latch, event.time_stamp) }}
   >
     <Icon name={icons.droplet}/>
-    "Hold to pour"
+    if not game.is_tap_to_pour { "Hold to pour" } else if game.is_holding { "Stop pouring" } else { "Start pouring" }
     <kbd aria-hidden="true">"Space"</kbd>
   </button>
 }
@@ -113,12 +142,16 @@ fn go_on() {
   }
 }
 
+// A finger that stopped a pour may still be down when this appears, and could click it on lifting.
 view NextButton() {
+  var was_pressed = false
+
   <button
     class="grand"
     disabled={game.settle.running}
     autofocus={not game.settle.running}
-    on.click={go_on()}
+    on.pointerdown={@was_pressed = true}
+    on.click={if not is_from_pointer(event) or @was_pressed { go_on() }}
   >
     if game.set.is_complete() { "Hear them play" } else { "Next glass" }
     <Icon name={icons.arrow_right}/>
@@ -140,7 +173,7 @@ pub fn key_down(event: KeyEvent) {
     event.prevent_default()
   } else if event.key == " " and game.set.open is not none {
     event.prevent_default()
-    if game.is_unheard { game.hear() } else { game.press(:key(" "), event.time_stamp) }
+    if game.is_unheard { game.hear() } else { press(:key(" "), event.time_stamp) }
   }
 }
 

@@ -9,8 +9,9 @@ import ./place { Place }
 
 pub type Screen = welcome | lesson | bench | finale
 
-// Only what began a pour can end it by letting go. A `pointer` is a finger or a pen.
-pub type Grip = mouse | pointer(id: Int) | key(name: Text)
+// Only what began a pour can end it by letting go. A `pointer` is a finger or a pen. With Tap
+// to pour, a `latch` holds the jug from one press to the next.
+pub type Grip = mouse | pointer(id: Int) | key(name: Text) | latch
 
 // `since` is on the clock that events and frames share, in milliseconds.
 data Hold { grip: Grip, since: F64 }
@@ -30,6 +31,11 @@ pub var is_unheard = false
 
 live saved_best = storage.slot("best-score", 0)
 pub live best_score = @saved_best.value
+
+live saved_tap_to_pour = storage.slot("tap-to-pour", false)
+
+// A pour ends in the way that it began, even if another tab changes the switch.
+pub live is_tap_to_pour = if @hold is some(hold) { hold.grip == :latch } else { @saved_tap_to_pour.value }
 
 // The set that's on show. The player's own waits behind a friend's.
 pub live set = @friends_set else @own_set
@@ -96,9 +102,12 @@ pub fn move_on() {
   @own_set.take_glass(Cupboard.pick())
 }
 
+pub fn switch_tap_to_pour() { @saved_tap_to_pour.set(not @is_tap_to_pour) }
+
 pub fn press(grip: Grip, now: F64) {
+  if @hold?.grip == :latch { return put_jug_down(now) }
   if @is_holding or @is_unheard or @set.open is none { return }
-  @hold = Hold { grip, since: now }
+  @hold = Hold { grip: if @is_tap_to_pour { :latch } else { grip }, since: now }
   @was_too_brief = false
 }
 

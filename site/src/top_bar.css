@@ -12,3 +12,9 @@ button[aria-pressed=true] { color: var(--gold) }
   button { padding-inline: 0.6rem; font-size: 0.85rem }
   .title { display: none }
 }
+
+/* A small phone has room for the four buttons' words, but not for their icons too. */
+@media (max-width: 28rem) {
+  button { padding-inline: 0.45rem }
+  button :global(svg) { display: none }
+}

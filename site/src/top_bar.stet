@@ -41,6 +41,16 @@ pub view TopBar() {
     </button>
     <button
       class="ghost"
+      title="Press once to start a pour, and again to stop it"
+      aria-pressed={game.is_tap_to_pour}
+      disabled={game.is_holding}
+      on.click={game.switch_tap_to_pour()}
+    >
+      <Icon name={icons.pointer}/>
+      "Tap to pour"
+    </button>
+    <button
+      class="ghost"
       aria-pressed={not @is_sound_on}
       on.click={@is_sound_on = not @is_sound_on}
     >
