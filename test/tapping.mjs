@@ -71,7 +71,7 @@ async function spaceStopsWhatAClickStarted(tab) {
   await tab.wait(2);
   await tab.space("keyUp");
   await tab.wait(1);
-  assert.deepEqual(await tab.texts(".caption h2"), ["A gentle waver. 73 points"]);
+  assert.deepEqual(await tab.texts(".caption > *"), ["A gentle waver. 73 points", "Do is 6.9 cents flat: you stopped late."]);
 }
 
 async function aBareClickNeedsTheSwitch(tab) {

@@ -12,6 +12,10 @@ test "the first screen shows eight different glasses, from low to high" {
   expect Set.of(bowls).size == 8
 }
 
+test "the first screen warns of late sound" {
+  expect open_tab("/").has_text(css("hgroup"), "Wireless headphones can lag.")
+}
+
 test "Ears only hides the knot, and is remembered" {
   tab = start_game()
   expect tab.count(css(".knot")) == 1

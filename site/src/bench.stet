@@ -53,16 +53,16 @@ view Advice(glass: Glass) {
     <p>"Your browser needs a press before the glasses can sing."</p>
   } else if game.was_too_brief {
     <h2>"Not a drop yet."</h2>
-    <p>"Keep the button held down for the whole pour."</p>
+    <p>{game.words.after_too_brief}</p>
   } else if glass.water == jug.brim {
     <h2>"It's full."</h2>
-    <p>"You can let go now."</p>
+    <p>"You can {game.words.to_end.lower_ascii()} now."</p>
   } else if game.is_holding {
     <h2>"Listen…"</h2>
-    <p>"Let go when the throbbing slows to a stop."</p>
+    <p>"{game.words.to_end} when the throbbing slows to a stop."</p>
   } else {
     <h2>"Glass {game.turn + 1} of {glass_count}, the {glass.shape().label}"</h2>
-    <p>"You get one pour. Keep holding until the throbbing stops."</p>
+    <p>"You get one pour. {game.words.to_go_on} until the throbbing stops."</p>
   }
 }
 
@@ -70,7 +70,7 @@ view Outcome(glass: Glass) {
   <h2>
     "{wording.verdict(glass.points())} " <em>{glass.points().with_noun("point", "points")}</em>
   </h2>
-  <p>{wording.outcome(glass, game.was_left)}</p>
+  <p>{wording.outcome(glass, game.was_left, game.words)}</p>
 }
 
 view ListenButton() {
@@ -128,7 +128,7 @@ view PourButton() {
     on.click={if not is_from_pointer(event) and game.is_tap_to_pour { press(:latch, event.time_stamp) }}
   >
     <Icon name={icons.droplet}/>
-    if not game.is_tap_to_pour { "Hold to pour" } else if game.is_holding { "Stop pouring" } else { "Start pouring" }
+    if game.is_tap_to_pour and game.is_holding { "Stop pouring" } else { {game.words.to_start} }
     <kbd aria-hidden="true">"Space"</kbd>
   </button>
 }

@@ -6,6 +6,7 @@ import ./glass { Glass }
 import ./glass_set { GlassSet }
 import ./jug
 import ./place { Place }
+import ./wording
 
 pub type Screen = welcome | lesson | bench | finale
 
@@ -36,6 +37,8 @@ live saved_tap_to_pour = storage.slot("tap-to-pour", false)
 
 // A pour ends in the way that it began, even if another tab changes the switch.
 pub live is_tap_to_pour = if @hold is some(hold) { hold.grip == :latch } else { @saved_tap_to_pour.value }
+
+pub live words = if @is_tap_to_pour { wording.tapping } else { wording.holding }
 
 // The set that's on show. The player's own waits behind a friend's.
 pub live set = @friends_set else @own_set

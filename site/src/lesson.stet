@@ -3,6 +3,7 @@ import ./game
 import ./glass { Glass }
 import ./jug
 import ./stage { Stage }
+import ./wording { Directions }
 
 const true_after = 12_000
 const pause_before = 3s
@@ -31,18 +32,18 @@ task pour {
   }
 }
 
-fn commentary(held: Int) -> (Str, Str) {
+fn commentary(held: Int, words: Directions) -> (Text, Text) {
   match held {
     0 => ("Two glasses, out of tune", "The dry one is too high, and together they buzz.")
     1..=5499 => ("Water lowers the pitch", "As the two draw closer, the buzz opens into a throb.")
-    5500..=9499 => ("The throb slows", "Keep holding, and listen to it stretch out.")
+    5500..=9499 => ("The throb slows", "{words.to_go_on}, and listen to it stretch out.")
     _ if held < true_after => ("Slower, and slower…", "It's nearly there.")
-    else => ("Still. Let go!", "Any more water, and the throb would come back.")
+    else => ("Still. {words.to_end}!", "Any more water, and the throb would come back.")
   }
 }
 
 pub view Lesson() {
-  live (headline, detail) = commentary(@poured_for)
+  live (headline, detail) = commentary(@poured_for, game.words)
 
   <section class="screen fitted">
     <hgroup>

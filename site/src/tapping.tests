@@ -1,5 +1,5 @@
 // Pouring with Tap to pour on. test/tapping.mjs has the clicks that come with no pointer or key.
-import test_tabs { BrowserTab, css, open_tab, wait }
+import test_tabs { BrowserTab, becomes_true, css, open_tab, wait }
 import ./cupboard { Cupboard }
 import ./player { KnownCupboard, QuietSpeaker, caption, pour_for, reload, start_game, true_hold }
 import ./speaker { Speaker }
@@ -123,4 +123,40 @@ test "leaving or reloading spends a pour that a tap started" {
   wait(5s)
   tab.show()
   expect caption(tab)[1] == "Do is 6.8 cents sharp: the pour ended when you left the page."
+}
+
+test "a result says that you stopped" {
+  (time, expected) = each(
+    (7400ms, "Do is 6.8 cents sharp: you stopped early."),
+    (9400ms, "Do is 6.9 cents flat: you stopped late."),
+  )
+  tab = start_tapping()
+  tab.click("Start pouring")
+  wait(time)
+  tab.press("enter")
+  expect caption(tab)[1] == expected
+}
+
+fn expect_to_be_told(tab: BrowserTab, words: Str) {
+  expect becomes_true(30s, () => tab.has_text(css("section"), words))
+  shown = tab.screen().lower_ascii()
+  expect not ["hold", "held", "let go"].any(word => shown.contains(word))
+}
+
+test "no instruction speaks of holding or letting go" {
+  tab = open_tab("/")
+  tab.set_frame_rate(5)
+  tab.click("Tap to pour")
+  expect_to_be_told(tab, "Stop when it's still.")
+  tab.click("Show me how")
+  expect_to_be_told(tab, "Keep pouring, and listen")
+  expect_to_be_told(tab, "Still. Stop!")
+  tab.click("Start tuning")
+  expect_to_be_told(tab, "Keep pouring until")
+  tab.press("space")
+  expect_to_be_told(tab, "Stop when the throbbing")
+  tab.press("space")
+  expect_to_be_told(tab, "Press once to start")
+  tab.press("space")
+  expect_to_be_told(tab, "You can stop now.")
 }

@@ -7,7 +7,8 @@ pub view Welcome() {
     <hgroup>
       <h1>"Pour Until It " <em>"Sings"</em></h1>
       <p>
-        "Tune eight wineglasses with a jug of water and your ears, then hear them play. Turn your sound on."
+        "Tune eight wineglasses with a jug of water and your ears, then hear them play. Turn your sound on. "
+        "Wireless headphones can lag."
       </p>
     </hgroup>
     <Shelf/>
@@ -17,10 +18,10 @@ pub view Welcome() {
     </div>
     <ol class="how">
       <li>
-        <b>"Hold to pour."</b> " Two glasses sing together, and water lowers the pitch of yours."
+        <b>"{game.words.to_start}."</b> " Two glasses sing together, and water lowers the pitch of yours."
       </li>
       <li>
-        <b>"Listen to the throb."</b> " It slows as the two come into tune. Let go when it's still."
+        <b>"Listen to the throb."</b> " It slows as the two come into tune. {game.words.to_end} when it's still."
       </li>
       <li>
         <b>"One pour each."</b> " Your glass becomes the next one's reference, flaws and all."

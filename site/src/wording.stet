@@ -30,12 +30,37 @@ pub table verdict(points: Int) -> Str {
 
 pub fn reference_name(reference: Glass?) -> Text { reference?.note.label else "the maker's glass" }
 
+// What the player is told to do, in each way of pouring.
+pub data Directions {
+  to_start: Text,
+  to_end: Text,
+  ended: Text,
+  to_go_on: Text,
+  after_too_brief: Text,
+}
+
+pub const holding = Directions {
+  to_start: "Hold to pour",
+  to_end: "Let go",
+  ended: "let go",
+  to_go_on: "Keep holding",
+  after_too_brief: "Keep the button held down for the whole pour.",
+}
+
+pub const tapping = Directions {
+  to_start: "Start pouring",
+  to_end: "Stop",
+  ended: "stopped",
+  to_go_on: "Keep pouring",
+  after_too_brief: "Press once to start, and let it run before you stop.",
+}
+
 // What became of a pour, and which way to lean next time.
-pub fn outcome(glass: Glass, was_left: Bool) -> Text {
+pub fn outcome(glass: Glass, was_left: Bool, words: Directions) -> Text {
   measure = "{glass.note.label} is {sharp_or_flat(glass.slip())}"
   if was_left { return "{measure}: the pour ended when you left the page." }
   if glass.points() >= 94 { return "{measure}." }
-  "{measure}: you let go {if glass.slip() > 0 { "early" } else { "late" }}."
+  "{measure}: you {words.ended} {if glass.slip() > 0 { "early" } else { "late" }}."
 }
 
 pub table rank(score: Int) -> Str {
