@@ -36,7 +36,11 @@ pub live best_score = @saved_best.value
 live saved_tap_to_pour = storage.slot("tap-to-pour", false)
 
 // A pour ends in the way that it began, even if another tab changes the switch.
-pub live is_tap_to_pour = if @hold is some(hold) { hold.grip == :latch } else { @saved_tap_to_pour.value }
+pub live is_tap_to_pour = if @hold is some(hold) {
+  hold.grip == :latch
+} else {
+  @saved_tap_to_pour.value
+}
 
 pub live words = if @is_tap_to_pour { wording.tapping } else { wording.holding }
 

@@ -1,7 +1,7 @@
 // Random presses, set beside a plain account of which press pours which glass, and for how long.
 import random
 import test_tabs { BrowserTab, css, open_tab, wait }
-import ./player { KnownCupboard, QuietSpeaker, pour_for, start_game, uneven_link }
+import ./player { KnownCupboard, QuietSpeaker, pour_for, reload, start_game, uneven_link }
 import ./speaker { Speaker }
 import ./scale
 import ./wording
@@ -9,10 +9,11 @@ import ./wording
 with test_tabs, Cupboard = KnownCupboard {}, Speaker = QuietSpeaker {}
 
 type Hand = space | mouse
-type Step = press(Hand) | let_go(Hand) | look_away | next_glass
+type Step = press(Hand) | let_go(Hand) | look_away | reload | next_glass
 
 const steps: List<Step> = [
-  :press(:space), :press(:mouse), :let_go(:space), :let_go(:mouse), :look_away, :next_glass,
+  :press(:space), :press(:mouse), :let_go(:space), :let_go(:mouse), :look_away, :reload,
+  :next_glass,
 ]
 
 // In milliseconds, and whole frames. Two of the first, or one of the second, still spill nothing.
@@ -20,6 +21,7 @@ const pauses = [200, 400, 1000, 4000]
 
 // `holds` has how long each finished glass was poured for.
 data Model {
+  is_tapping: Bool,
   down: List<Hand> = [],
   pouring: Hand? = none,
   held: Int = 0,
@@ -52,17 +54,23 @@ fn take_step(tab: BrowserTab, edit model: Model, step: Step) {
       if model.pouring is none {
         model.pouring = hand
         model.held = 0
+      } else if model.is_tapping {
+        model.end_hold()
       }
     }
     :let_go(hand) if model.down.has(hand) => {
       if hand == :space { tab.key_up("space") } else { tab.pointer_up() }
       model.down.retain(other => other != hand)
-      if model.pouring == hand { model.end_hold() }
+      if model.pouring == hand and not model.is_tapping { model.end_hold() }
     }
     :look_away => {
       tab.hide()
       wait(2s)
       tab.show()
+      model.end_hold(by_leaving: true)
+    }
+    :reload => {
+      reload(tab)
       model.end_hold(by_leaving: true)
     }
     :next_glass if not model.has_dry_glass and not model.down.has(:mouse) => {
@@ -75,12 +83,13 @@ fn take_step(tab: BrowserTab, edit model: Model, step: Step) {
 }
 
 // It needs Chromium, which is slow to start, so it plays a few whole games and not many short ones.
-test "each glass gets one pour, as long as the press that began it" {
-  set_time_limit(120s)
+test "each glass gets one pour, as long as its hold or the time between its taps" {
+  set_time_limit(300s)
   var rng = random.new(each(0..3))
   tab = start_game()
   tab.click("Ears only")
-  var model = Model {}
+  var model = Model { is_tapping: each(false, true) }
+  if model.is_tapping { tab.click("Tap to pour") }
   while model.holds.size < 8 {
     take_step(tab, edit model, steps[rng.below(steps.size)])
     pause = pauses[rng.below(pauses.size)]
