@@ -7,15 +7,19 @@ Tune eight singing wineglasses by ear, each against the last, then hear a melody
     stet prove             # the proofs
     stet release           # writes the site to site/dist
 
+## A question for the owner
+
+- **What should leaving a friend's set do to the player's kept one?** Both ways out drop it. Start over asks first if it has a tuned glass. Tune your own doesn't ask, like Tune a new set.
+
 ## How to play
 
-Turn your sound on. Two glasses sing together, and throb because they're out of tune. **Hold the button, or Space, to pour,** and let go when the throb slows to a stop. **Show me how** pours a spare glass for you first. A knot of light between the glasses goes still along with the throb, and **Ears only** hides it.
+Turn your sound on. Two glasses sing together, and throb because they're out of tune. **Hold the button, or Space, to pour,** and let go when the throb slows to a stop. **Show me how** pours a spare glass for you first. A knot of light between the glasses goes still along with the throb, and **Ears only** hides it. With **Tap to pour** on, press once to start and again to stop.
 
 After eight glasses, a tune plays on them, and a chart shows where the tuning drifted. You can play the glasses by clicking or with the keys 1 to 8, choose another tune, hear a perfect set for comparison, or copy a link that lets a friend play yours.
 
 ## Pouring and scoring
 
-- **Tap to pour** is for someone who can't hold a button. One press starts the pour and the next stops it, by mouse, touch, Space, Enter or a screen reader's click, in any mix. A press counts as it goes down, and the time between the two pours just what a hold would. The switch is off at first, and can't change during a pour.
+- **Tap to pour** is for someone who can't hold a button. One press starts the pour and the next stops it, by mouse, touch, Space, Enter or a screen reader's click, in any mix. A press counts as it goes down, and the time between the two pours just what a hold would. The switch is off at first, and can't change during a pour. While a glass is dry, Space pours wherever the focus is, so use Enter on the top bar.
 - Leaving the window spends the pour, in either way of pouring, and the result says that you left. So it does when a phone takes a holding finger away from the page, as for a call.
 - The score measures the glass as it really is, and makes no allowance for late sound. The first screen warns that wireless headphones can lag.
 - A score counts toward your best as soon as the eighth pour ends. Neither a set of 0 points nor a friend's is ever a best.
@@ -23,10 +27,13 @@ After eight glasses, a tune plays on them, and a chart shows where the tuning dr
 ## A set outlasts a reload
 
 - A reload returns to the bench or the last screen, with the same glasses and any result that was showing. During a pour, it counts as leaving the page.
-- Both glasses sing again before any water runs. If the browser needs a press first, the page asks for one that pours nothing. No tune starts by itself.
-- Start over and Tune a new set drop the kept set, and Start over asks first once a glass is tuned. Opening a friend's link doesn't drop it.
-- A set belongs to its tab, and a new tab starts afresh.
-- If what was kept is damaged, the page opens at the first screen. If nothing can be kept, the game still plays.
+- Both glasses sing again before any water runs. If the browser needs a press first, the page shows **Hear the glasses**, which pours nothing. No tune starts by itself.
+- Start over and Tune a new set drop the kept set, and Start over asks first once a glass is tuned. Opening a friend's link doesn't drop it, and a broken link shows it.
+- A set belongs to its tab, and a new tab starts afresh. That has limits:
+  - **A closed tab** loses its set, unless the browser reopens the tab with its storage.
+  - **A copied tab** gets a copy of the set. The two then go their own ways, so each can pour the glass that was waiting.
+  - **A crashed tab** has whatever the browser had saved, which may be an earlier moment of the set, or nothing.
+- If what was kept is damaged, the page opens at the first screen. If nothing can be kept, the game still plays, and a reload starts afresh.
 
 ## Choices that the brief left open
 
@@ -35,7 +42,7 @@ After eight glasses, a tune plays on them, and a chart shows where the tuning dr
 - A glass's dry pitch is picked when its turn comes, to suit its real reference. With fixed glasses, earlier mistakes could put a true pour out of reach. A glass comes true after a random 5.5 to 14.5 seconds.
 - A pour is worth 100 points, less one for each quarter of a cent that it's off. Cents are shown cut to tenths, so the table's sums can look a tenth out.
 - The jug takes 0.4 seconds to tip. A shorter press spills nothing, and isn't the glass's pour.
-- The browser keeps your best score and Ears only.
+- The browser keeps your best score, Ears only and Tap to pour.
 - If the browser suspends the sound, as a phone does for a call, any press brings it back. A tune goes on meanwhile, and the notes that it misses are skipped.
 - A link's code runs from `a` to `z`, and is refused if its end is lost. An older link without those letters still opens, but a cut in its last number can't be seen.
 
@@ -48,15 +55,16 @@ These hold of the game's model, where pitches are whole thousandths of a cent.
 | Rule | Where | Where the proof stops |
 |-|-|-|
 | More water always lowers the pitch, in every shape of glass. Holding longer always pours more, from when the jug has tipped until the glass is full. | glass.stet, jug.stet | How fast the pitch falls is only tested. |
-| Water can't be taken out, and each glass gets exactly one pour. Every finished glass has water in it. No method of a set changes a finished glass, or swaps or drains the one under the jug, and that covers methods that are added later. | glass_set.stet | It's only tested that letting go ends the pour, and that the page keeps one set for a whole game and never puts another in its place. |
+| Water can't be taken out, and each glass gets exactly one pour. Every finished glass has water in it. No method of a set changes a finished glass, or swaps or drains the one under the jug, and that covers methods that are added later. | glass_set.stet | It's only tested that letting go or a second press ends the pour, and that the page keeps one set for a whole game and never puts another in its place. |
 | A set's `fill_to` is called only to follow the hold, or to make a set from a list of pours. | app.stet | How much a hold adds is only tested. A new way of adding water, written in glass_set.stet, would get past the proof. |
 | Each glass's reference is the real pitch of the one before, so its drift is the sum of all the slips so far. | glass_set.stet | That the two glasses sing at those pitches is only tested. |
 | A pour is scored against that reference, and a set scores what its pours would have with no drift to inherit. Stopping nearer to true, on the same side, never earns less, and some length of hold always earns all 100. | glass.stet, glass_set.stet | What the page shows of the score is only tested. |
 | Each note of a tune, or of a glass that's touched, is asked of the speaker at the pitch that was poured for it. A full set has a glass for every note. | tunes.stet, speaker.stet, app.stet | Which set is played, turning a pitch into hertz, and the synthesizer are only tested. |
 | A finished set's code reads back as the very same glasses, and is refused if it's cut short anywhere. No code, however it's made up, gives a set that breaks these rules, or makes the reader panic. | set_code.stet | Putting the code in a link and taking it out are only tested. |
+| A kept set reads back as the very same glasses, with the same dry one waiting. One that was being poured reads back finished, with all of its water. No kept text, however it's damaged, gives a set that breaks these rules, or makes the reader panic. | place.stet | It's only tested that the page keeps each change and reads it after a reload, and that damage is noticed. A text that's rewritten as another possible set, with a sum to match, opens as that set. |
 | No two glasses have the same shape, and eight true intervals arrive at the scale's pure pitches. | glass.stet, scale.stet | That the shapes are drawn differently, and that those pitches are the just ratios, are only tested. |
 
-No rule relies on a check at run time. The code for a glass, a set and a set's code is proved not to panic. Some arithmetic and indexes elsewhere keep their guards.
+No rule relies on a check at run time. The code for a glass, a set, a set's code and a kept set's text is proved not to panic. Some arithmetic and indexes elsewhere keep their guards.
 
 ### Tested, in the real sound
 
@@ -70,14 +78,18 @@ The scripts in test/ play the built page in Chromium, and measure the samples th
 | The throb slows as each interval comes true, and is then still, without the two glasses canceling. | throb.mjs |
 | Every note of all three tunes is within a cent of what its glass sang on the bench, and no tune clips. | tunes.mjs |
 | Leaving the window ends a pour where it is, and so does lifting the left mouse button while another is down. Mute works before the first sound, and a link that can't be copied is shown. | interruptions.mjs |
+| With Tap to pour on, each press counts once, including a click that comes alone. Neither a slow tap nor a double one sets off the next button. Made-up events stand in for a screen reader. | tapping.mjs |
 | The page sounds in real time too, falls silent when it should, and comes back after the browser suspends its audio. | listen.mjs |
 | Any press brings suspended sound back, on every screen, and what was missed doesn't sound late. The script stands in for a phone's refusal to resume. | suspended.mjs |
+| After a reload, the press that Chromium needs pours nothing, and both glasses then sing. A reload ends a pour, and going Back to an older page gives no glass a second one. | reload.mjs |
 
-All but the last two move the page's clock themselves, and have Chromium render the sound in step, so a busy machine doesn't change what they measure. Each plays one fixed draw of glasses. Nobody has yet judged the sound by ear.
+All but the last three move the page's clock themselves, and have Chromium render the sound in step, so a busy machine doesn't change what they measure. Each plays one fixed draw of glasses. Nobody has yet judged the sound by ear.
 
 ### Tested, on the page
 
-- That the page feeds the model the right presses, by mouse, key and touch, and through interruptions. game.tests also plays whole games of random presses.
+- That the page feeds the model the right presses, by mouse, key and touch, and through interruptions. game.tests also plays whole games of random presses and reloads, in both ways of pouring.
+- That tapping and holding give the same glass for the same time.
+- That a reload at each step of a game changes nothing that's shown or sung, and what happens when storage is damaged or full.
 - That Space and Enter press the bench's buttons as a click does, except where Space pours, and that a double tap sets nothing off on the next screen.
 - That the closing tune is played on your set, whole and in time.
 - What the captions, the chart and the table show.
@@ -87,8 +99,8 @@ All but the last two move the page's clock themselves, and have Chromium render 
 
 It's all in site/src.
 
-- **Rules:** scale, jug, glass, glass_set, tunes and set_code.
-- **State:** game and recital, and cupboard, which picks each glass.
+- **Rules:** scale, jug, glass, glass_set, tunes, set_code and place.
+- **State:** game and recital, cupboard, which picks each glass, and keeping, which saves the set in its tab.
 - **Sound:** speaker is the port, web_speaker provides it, and synth builds the sounds.
 - **Screens:** welcome, lesson, bench and finale, with top_bar, report, sharing and wording.
 - **Drawings:** outline, glassware, shelf, stage, hands, knot and drift_chart.
