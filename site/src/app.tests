@@ -22,8 +22,7 @@ test "Ears only hides the knot, and is remembered" {
   tab.click("Ears only")
   expect tab.count(css(".knot")) == 0
   tab.reload()
-  tab.click("Start tuning")
-  expect tab.count(css(".knot")) == 0
+  expect tab.count(css(".stage")) == 1 and tab.count(css(".knot")) == 0
 }
 
 test "the top bar's four buttons fit side by side on a phone" {

@@ -23,6 +23,11 @@ fn open_studio() -> Studio? {
   @studio
 }
 
+fn is_suspended() -> Bool {
+  if @studio is none { _ = open_studio() }
+  @studio?.context is some(context) and context.state != :running
+}
+
 fn wake() {
   if @studio?.context is some(context) and context.state != :running { resume(context) }
 }
@@ -99,5 +104,5 @@ pub WebSpeaker is Speaker {
     set_volume(if is_muted { 0.0 } else { 1.0 })
   }
 
-  fn is_blocked(self) -> Bool { open_studio() is some(opened) and opened.context.state != :running }
+  fn is_blocked(self) -> Bool { is_suspended() }
 }
