@@ -12,7 +12,11 @@ import ./wording
 pub view Bench() {
   glass = game.glass else return
 
-  <section class="screen fitted" on.pointerup={@lifted_at = event.time_stamp} on.mouseup={@lifted_at = event.time_stamp}>
+  <section
+    class="screen fitted"
+    on.pointerup={@lifted_at = event.time_stamp}
+    on.mouseup={@lifted_at = event.time_stamp}
+  >
     <hgroup>
       <h1>
         "Tune " <em class="note-{glass.note.name}">{glass.note.label}</em>
@@ -87,8 +91,8 @@ fn grip_of(event: PointerEvent) -> game.Grip {
 // When a pointer last came up on the bench, until its click has come.
 var lifted_at: F64? = none
 
-// A pointer's click comes right after it lifts, and a bare one comes alone. `click_count` can't tell
-// them apart, since screen readers differ in what they put there.
+// A pointer's click comes right after it lifts, and a bare one comes alone. `click_count` can't
+// tell them apart, since screen readers differ in what they put there.
 fn is_from_pointer(click: PointerEvent) -> Bool {
   @lifted_at.take() is some(time) and click.time_stamp - time < 100.0
 }
@@ -107,7 +111,9 @@ view PourButton() {
   // A double tap on the button that was here before mustn't leave the jug running. The browser
   // counts the taps only after the second has gone down.
   fn undo_double_tap(event: PointerEvent) {
-    if event.click_count > 1 and event.time_stamp - @appeared_at < 500.0 and game.set.open?.water == 0 {
+    if event.click_count > 1
+        and event.time_stamp - @appeared_at < 500.0
+        and game.set.open?.water == 0 {
       game.release(:latch, event.time_stamp)
     }
   }
@@ -125,7 +131,9 @@ view PourButton() {
     on.pointercancel={game.lose_grip(grip_of(event), event.time_stamp)}
     on.contextmenu.prevent={}
     on.keydown.enter.prevent={if not event.repeat { press(:key("Enter"), event.time_stamp) }}
-    on.click={if not is_from_pointer(event) and game.is_tap_to_pour { press(:latch, event.time_stamp) }}
+    on.click={
+      if not is_from_pointer(event) and game.is_tap_to_pour { press(:latch, event.time_stamp) }
+    }
   >
     <Icon name={icons.droplet}/>
     if game.is_tap_to_pour and game.is_holding { "Stop pouring" } else { {game.words.to_start} }

@@ -62,7 +62,8 @@ fn press_earlier(tab: BrowserTab, press: EarlierPress) {
 test "a key does what a click does, on every button and whatever was pressed before" {
   set_time_limit(120s)
   earlier: EarlierPress = each(:with_space, :with_enter, :too_brief, :cut_short)
-  label = each("Start over", "Ears only", "Tap to pour", "Mute", "Next glass", "Cancel", "Put them away")
+  label =
+    each("Start over", "Ears only", "Tap to pour", "Mute", "Next glass", "Cancel", "Put them away")
   key = each("space", "enter")
   is_in_dialog = label is "Cancel" | "Put them away"
   if earlier == :too_brief and not is_in_dialog and (key == "space" or label == "Next glass") {

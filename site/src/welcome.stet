@@ -18,10 +18,12 @@ pub view Welcome() {
     </div>
     <ol class="how">
       <li>
-        <b>"{game.words.to_start}."</b> " Two glasses sing together, and water lowers the pitch of yours."
+        <b>"{game.words.to_start}."</b>
+        " Two glasses sing together, and water lowers the pitch of yours."
       </li>
       <li>
-        <b>"Listen to the throb."</b> " It slows as the two come into tune. {game.words.to_end} when it's still."
+        <b>"Listen to the throb."</b>
+        " It slows as the two come into tune. {game.words.to_end} when it's still."
       </li>
       <li>
         <b>"One pour each."</b> " Your glass becomes the next one's reference, flaws and all."
