@@ -7,13 +7,9 @@ Tune eight singing wineglasses by ear, each against the last, then hear a melody
     stet prove             # the proofs
     stet release           # writes the site to site/dist
 
-## A question for the owner
-
-- **What should leaving a friend's set do to the player's kept one?** Both ways out drop it. Start over asks first if it has a tuned glass. Tune your own doesn't ask, like Tune a new set.
-
 ## How to play
 
-Turn your sound on. Two glasses sing together, and throb because they're out of tune. **Hold the button, or Space, to pour,** and let go when the throb slows to a stop. **Show me how** pours a spare glass for you first. A knot of light between the glasses goes still along with the throb, and **Ears only** hides it. With **Tap to pour** on, press once to start and again to stop.
+Turn your sound on. Two glasses sing together, and throb because they're out of tune. **Hold the button, or Space, to pour,** and let go when the throb slows to a stop. **Ease** the stream to creep up on the note. **Show me how** pours a spare glass for you first. A knot of light between the glasses goes still along with the throb, and **Ears only** hides it. With **Tap to pour** on, press once to start and again to stop.
 
 After eight glasses, a tune plays on them, and a chart shows where the tuning drifted. You can play the glasses by clicking or with the keys 1 to 8, choose another tune, hear a perfect set for comparison, or copy a link that lets a friend play yours.
 
@@ -24,11 +20,22 @@ After eight glasses, a tune plays on them, and a chart shows where the tuning dr
 - The score measures the glass as it really is, and makes no allowance for late sound. The first screen warns that wireless headphones can lag.
 - A score counts toward your best as soon as the eighth pour ends. Neither a set of 0 points nor a friend's is ever a best.
 
+## Easing
+
+- A player can ease the stream and restore it as often as they like, for no points. Every pour starts uneased, and has no time limit.
+- A pour gives what a plain hold would, with eased time after the jug's 0.4 seconds of tipping counted at a fifth. That's rounded down to a millisecond once, on the total. A switch counts from when it's made, however slowly the screen draws.
+- A press on **Ease** switches it once, as it goes down, by mouse, second finger or bare click. So does **E**, in either case, but not its repeats. Both work with Tap to pour, and leave the focus on the pour button. Outside a pour, Ease is disabled.
+- A mouse or finger that's holding the jug eases by sliding onto Ease, and restores by sliding back onto the pour button. Sliding elsewhere, or hovering, changes nothing. Letting go anywhere ends the pour, and presses nothing else.
+- Eased, the jug tips back, the stream looks and sounds thinner, and the heading reads "Easing…". The stream has its glass's color, and the finger keeps clear of it. The advice never tells how near a glass is to true.
+- Nothing moves under the player's hand when a pour starts, and the controls fit a small phone, either way up.
+- Show me how eases after 11 seconds of pouring, and is true at 16. **Hear a third** does the same for La against a pure Fa, whose throb is a faint, high shimmer. **Again** repeats the example that's showing, and **Hear a unison** goes back.
+
 ## A set outlasts a reload
 
 - A reload returns to the bench or the last screen, with the same glasses and any result that was showing. During a pour, it counts as leaving the page.
 - Both glasses sing again before any water runs. If the browser needs a press first, the page shows **Hear the glasses**, which pours nothing. No tune starts by itself.
 - Start over and Tune a new set drop the kept set, and Start over asks first once a glass is tuned. Opening a friend's link doesn't drop it, and a broken link shows it.
+- If there's a kept set, a friend's offers **Back to your set** in place of Tune your own. That returns to it as a reload would.
 - A set belongs to its tab, and a new tab starts afresh. That has limits:
   - **A closed tab** loses its set, unless the browser reopens the tab with its storage.
   - **A copied tab** gets a copy of the set. The two then go their own ways, so each can pour the glass that was waiting.
