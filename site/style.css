@@ -55,14 +55,26 @@ hgroup p { font-size: 1.1rem; color: var(--dim) }
 .fitted { gap: 0.75rem; user-select: none; -webkit-user-select: none }
 .fitted h1 { font-size: clamp(1.4rem, 3.4vw, 2.1rem) }
 
-.caption { position: relative; min-height: 4.2rem; text-align: center; text-wrap: balance }
+/* Words that don't fit spill upward over the table, so that they never move the buttons. */
+.caption {
+  position: relative;
+  display: flex;
+  flex-direction: column;
+  justify-content: end;
+  height: 4.2rem;
+  text-align: center;
+  text-wrap: balance;
+}
+
 .caption h2 { font-size: 1.5rem; line-height: 1.4 }
 .caption em { color: var(--gold) }
-.caption p { color: var(--dim) }
+.caption p { margin-bottom: auto; color: var(--dim) }
 
-@media (max-width: 40rem) {
-  .caption { min-height: 5.4rem }
+@media (max-width: 40rem), (max-height: 32rem) {
+  .fitted { padding-bottom: 1rem }
+  .caption { height: 5.4rem }
   .caption h2 { font-size: 1.35rem }
+  .caption p { font-size: clamp(0.9rem, min(4.3vw, 4.3dvh), 1rem) }
 }
 
 .buttons { display: flex; flex-wrap: wrap; justify-content: center; gap: 0.75rem }
@@ -80,8 +92,15 @@ button.grand {
 .buttons .lesser { min-width: 0 }
 
 /* On a phone that's on its side, the stage goes beside the words and the button. */
-@media (max-height: 32rem) and (min-width: 40rem) {
-  .fitted { display: grid; grid-template-columns: repeat(2, minmax(0, 1fr)); justify-items: center; padding-bottom: 1rem }
+@media (max-height: 32rem) and (min-width: 30rem) {
+  .fitted {
+    display: grid;
+    grid-template-columns: minmax(0, 1fr) minmax(18rem, 1fr);
+    gap: 0.25rem 0.75rem;
+    justify-items: center;
+    padding-block: 0 0.75rem;
+  }
+
   .fitted h1 { font-size: 1.3rem }
   .fitted .stage { grid-area: 1 / 1 / 4; height: 100% }
 }

@@ -29,7 +29,7 @@ async function bothGlassesSingFirst(tab) {
   await tab.run(text => sessionStorage.setItem("place", text), keptPlace);
   await tab.reload();
   await sleep(500);
-  assert.deepEqual(await tab.texts("section button"), ["Hear the glasses"]);
+  assert.deepEqual(await tab.texts("section button:enabled"), ["Hear the glasses"]);
   await tab.space("keyDown");
   const sound = await tab.run(record, 1.5);
   await tab.space("keyUp");
@@ -46,7 +46,7 @@ async function aReloadEndsThePour(tab) {
   await untilShown(tab, ".caption", "the pour ended when you left the page.");
   await tab.send("Input.dispatchKeyEvent", { type: "keyDown", key: " ", code: "Space", autoRepeat: true });
   await tab.space("keyUp");
-  assert.deepEqual(await tab.texts("section button"), ["Next glass"]);
+  assert.deepEqual(await tab.texts("section button:enabled"), ["Next glass"]);
 }
 
 // Back revives the first page, which last saw Fa dry.

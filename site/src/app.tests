@@ -1,6 +1,6 @@
 // These run the page with its real speaker and cupboard. A fake speaker can't be reached from a tab
 // that's unloading, so the tests that reload without hiding it first belong here.
-import test_tabs { css, open_tab }
+import test_tabs { css, open_tab, wait }
 import ./player { start_game, uneven_link }
 
 with test_tabs
@@ -14,6 +14,10 @@ test "the first screen shows eight different glasses, from low to high" {
 
 test "the first screen warns of late sound" {
   expect open_tab("/").has_text(css("hgroup"), "Wireless headphones can lag.")
+}
+
+test "the first screen tells of easing" {
+  expect open_tab("/").has_text(css(".how"), "Ease the stream.")
 }
 
 test "Ears only hides the knot, and is remembered" {
@@ -46,6 +50,27 @@ test "every screen fits a phone, and the pour button needs no scrolling" {
 
   button = tab.bounding_box("Hold to pour")
   expect button.y + button.height <= F64(height) and not tab.overflows_horizontally(css("html"))
+}
+
+test "Ease is big enough for a thumb, and nothing moves or scrolls in a pour" {
+  set_time_limit(120s)
+  (width, height) = each((320, 568), (568, 320), (390, 844), (667, 375), (1280, 800))
+  tab = start_game()
+  tab.resize(width, height)
+  if each(false, true) { tab.click("Tap to pour") }
+  boxes = tab.bounding_boxes(css(".controls button"))
+  expect boxes.size == 2 and not boxes[0].overlaps(boxes[1])
+  expect boxes.all(box => box.width >= 80.0 and box.height >= 48.0)
+  tab.hover(css(".pour"))
+  tab.pointer_down()
+  for heading in ["Listen…", "Easing…"] {
+    wait(1s)
+    expect tab.texts(css(".caption h2")) == [heading]
+    expect tab.bounding_boxes(css(".controls button")) == boxes
+    expect tab.bounding_box(css("main")).height == F64(height)
+    expect not tab.overflows_horizontally(css("html, .controls, .controls button"))
+    tab.press("e")
+  }
 }
 
 test "random clicks and keys never break the page" {

@@ -26,10 +26,21 @@ hgroup { width: 100% }
 .progress b { font-size: 0.9rem; color: hsl(var(--hue) 80% 78%) }
 .progress [aria-current=step] { border-color: hsl(var(--hue) 85% 70%); color: var(--ivory) }
 
-.pour { touch-action: none; -webkit-touch-callout: none; transition: scale 0.2s, box-shadow 0.4s }
-.pour.held { scale: 0.97; box-shadow: 0 0 2.5rem rgb(240 198 116 / 0.5) }
-.pour kbd { border: 1px solid; background: none; box-shadow: none; color: inherit; opacity: 0.7 }
+/* Neither button's size depends on its words, or on a press, so nothing moves when a pour starts. */
+.controls { display: grid; grid-template-columns: minmax(0, 1fr) max(5.5rem, 28%); gap: 0.6rem; width: min(24rem, 100%) }
+.controls button.grand { min-width: 0; padding-inline: 0.5rem; scale: none; transform: none }
+
+.pour, .ease { touch-action: none; -webkit-touch-callout: none; transition: box-shadow 0.4s }
+.pour.held { box-shadow: 0 0 2.5rem rgb(240 198 116 / 0.5) }
+.ease { border: 1px solid var(--dim) }
+.ease[aria-pressed=true] { background: var(--ivory); color: var(--night); box-shadow: 0 0 2.5rem rgb(244 238 224 / 0.4) }
+kbd { border: 1px solid; background: none; box-shadow: none; color: inherit; opacity: 0.7 }
 
 @media (hover: none) {
+  kbd { display: none }
+}
+
+/* Beside Ease, a small window's pour button has no room to name its key. */
+@media (max-width: 23rem), (max-width: 44rem) and (max-height: 32rem) {
   .pour kbd { display: none }
 }

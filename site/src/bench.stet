@@ -28,13 +28,16 @@ pub view Bench() {
     <div class="caption" role="status">
       if game.set.open is none { <Outcome glass={glass}/> } else { <Advice glass={glass}/> }
     </div>
-    if game.set.open is none {
-      <NextButton/>
-    } else if game.is_unheard {
-      <ListenButton/>
-    } else {
-      <PourButton/>
-    }
+    <div class="controls">
+      if game.set.open is none {
+        <NextButton/>
+      } else if game.is_unheard {
+        <ListenButton/>
+      } else {
+        <PourButton/>
+      }
+      <EaseButton/>
+    </div>
   </section>
 }
 
@@ -61,12 +64,17 @@ view Advice(glass: Glass) {
   } else if glass.water == jug.brim {
     <h2>"It's full."</h2>
     <p>"You can {game.words.to_end.lower_ascii()} now."</p>
+  } else if game.is_eased {
+    <h2>"Easing…"</h2>
+    <p>"{game.words.to_end} when the throbbing slows to a stop."</p>
   } else if game.is_holding {
     <h2>"Listen…"</h2>
-    <p>"{game.words.to_end} when the throbbing slows to a stop."</p>
+    <p>"{game.words.to_end} when the throbbing slows to a stop. Ease to creep up on it."</p>
   } else {
     <h2>"Glass {game.turn + 1} of {glass_count}, the {glass.shape().label}"</h2>
-    <p>"You get one pour. {game.words.to_go_on} until the throbbing stops."</p>
+    <p>
+      "You get one pour. {game.words.to_go_on} until the throbbing stops, and ease as it slows."
+    </p>
   }
 }
 
@@ -141,6 +149,30 @@ view PourButton() {
   </button>
 }
 
+fn switch_ease(now: F64) {
+  game.switch_ease(now)
+  if game.is_holding { Window.focus("pour") }
+}
+
+// A second finger sends no click, so a pointer counts as it goes down. Preventing `mousedown` keeps
+// the focus from coming here.
+view EaseButton() {
+  <button
+    id="ease"
+    class="grand ease"
+    aria-pressed={game.is_eased}
+    aria-keyshortcuts="E"
+    disabled={not game.is_holding}
+    on.pointerdown={if event.button == 0 { switch_ease(event.time_stamp) }}
+    on.mousedown.prevent={}
+    on.contextmenu.prevent={}
+    on.click={if not is_from_pointer(event) { switch_ease(event.time_stamp) }}
+  >
+    "Ease"
+    <kbd aria-hidden="true">"E"</kbd>
+  </button>
+}
+
 fn go_on() {
   if game.set.is_complete() {
     game.finish()
@@ -173,6 +205,10 @@ var is_space_for_pour = false
 pub fn key_down(event: KeyEvent) {
   // Tab could take the focus out of the page, which would end the pour.
   if game.is_holding and event.key == "Tab" { event.prevent_default() }
+
+  if event.key is "e" | "E" and not (event.repeat or event.ctrl or event.meta or event.alt) {
+    switch_ease(event.time_stamp)
+  }
 
   if event.key == " " and not event.repeat { @is_space_for_pour = game.set.open is not none }
 

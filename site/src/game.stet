@@ -5,6 +5,7 @@ import ./cupboard { Cupboard }
 import ./glass { Glass }
 import ./glass_set { GlassSet }
 import ./jug
+import ./pace { Elapsed, Pace }
 import ./place { Place }
 import ./wording
 
@@ -15,12 +16,18 @@ pub type Screen = welcome | lesson | bench | finale
 pub type Grip = mouse | pointer(id: Int) | key(name: Text) | latch
 
 // `since` is on the clock that events and frames share, in milliseconds.
-data Hold { grip: Grip, since: F64 }
+data Hold { grip: Grip, since: F64, pace: Pace = Pace() }
+
+fn Hold.elapsed(self, now: F64) -> Elapsed {
+  (now - @since).round().to_int_clamped(0, Int.max_value())
+}
 
 pub var screen = Screen.welcome
 pub var own_set = GlassSet()
 var friends_set: GlassSet? = none
 var hold: Hold? = none
+
+// How long a plain hold would have taken to pour as much as this one has.
 pub var held_for = 0
 pub var was_too_brief = false
 
@@ -55,6 +62,7 @@ pub live own_place: Place? = if @own_set == GlassSet() {
 }
 
 pub live is_holding = @hold is not none
+pub live is_eased = @hold?.pace.is_eased else false
 
 // The glass on the bench stays there after its pour, until the player moves on.
 pub live turn = if @set.open is none { @set.finished.size - 1 } else { @set.finished.size }
@@ -127,9 +135,13 @@ pub fn lose_grip(grip: Grip, now: F64) {
   if @hold?.grip == grip { put_jug_down(now, by_leaving: true) }
 }
 
+pub fn switch_ease(now: F64) {
+  if edit @hold is some(hold) { hold.pace.switch(hold.elapsed(now)) }
+}
+
 fn pour_until(now: F64) {
-  since = @hold?.since else return
-  @held_for = (now - since).round().to_int_clamped(0, jug.filling_time)
+  current = @hold else return
+  @held_for = min(current.pace.plain_time(current.elapsed(now)), jug.filling_time)
   @own_set.fill_to(jug.water_after(@held_for))
 }
 

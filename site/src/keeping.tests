@@ -54,7 +54,7 @@ test "a reload during a pour ends it there, and the glass takes no more" {
     "A gentle waver. 73 points",
     "Do is 6.8 cents sharp: the pour ended when you left the page.",
   ]
-  expect tab.texts(css("section button")) == ["Next glass"]
+  expect tab.texts(css("section button")) == ["Next glass", "Ease E"] and tab.is_disabled("Ease")
 }
 
 test "a page that's lost in the middle of a pour, with no warning, loses no water" {
@@ -98,7 +98,8 @@ test "if the sound needs a press, that one pours nothing, however long it's held
   way = each("space", "enter", "mouse")
   tab = start_game()
   reload(tab)
-  expect tab.texts(css("section button")) == ["Hear the glasses"]
+  expect tab.texts(css("section button")) == ["Hear the glasses", "Ease E"]
+    and tab.is_disabled("Ease")
   if way == "mouse" {
     tab.click("Hear the glasses")
   } else {

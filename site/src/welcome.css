@@ -3,10 +3,9 @@ h1 em { color: var(--gold) }
 
 .how {
   display: grid;
-  grid-template-columns: repeat(auto-fit, minmax(13rem, 1fr));
   gap: 1rem 2.5rem;
   width: 100%;
-  max-width: 54rem;
+  max-width: 66rem;
   margin: 0;
   padding: 1.4rem 0 0;
   border-top: 1px solid var(--line);
@@ -17,3 +16,11 @@ h1 em { color: var(--gold) }
 
 .how li { margin: 0 }
 .how b { display: block; font: 1.2rem/1.6 var(--font-heading); color: var(--ivory) }
+
+@media (min-width: 34rem) {
+  .how { grid-template-columns: repeat(2, 1fr) }
+}
+
+@media (min-width: 62rem) {
+  .how { grid-template-columns: repeat(4, 1fr) }
+}

@@ -26,6 +26,10 @@ pub view Welcome() {
         " It slows as the two come into tune. {game.words.to_end} when it's still."
       </li>
       <li>
+        <b>"Ease the stream."</b>
+        " Press Ease or E to slow the water, and creep up on the note."
+      </li>
+      <li>
         <b>"One pour each."</b> " Your glass becomes the next one's reference, flaws and all."
       </li>
     </ol>

@@ -1,0 +1,166 @@
+// Easing a pour on the bench. test/easing.mjs has the bare clicks, and the sound.
+import test_tabs { BrowserTab, css, wait }
+import ./cupboard { Cupboard }
+import ./player { KnownCupboard, QuietSpeaker, caption, pour_for, reload, start_game, true_hold }
+import ./speaker { Speaker }
+
+with test_tabs, Cupboard = KnownCupboard {}, Speaker = QuietSpeaker {}
+
+fn is_eased(tab: BrowserTab) -> Bool { tab.attribute("Ease", "aria-pressed") == "true" }
+
+fn ease_after(time: Duration) -> BrowserTab {
+  tab = start_game()
+  tab.key_down("space")
+  wait(time)
+  tab.press("e")
+  tab
+}
+
+test "E eases a pour to a fifth of its speed, at any frame rate, and its repeats don't count" {
+  (eased, verdict, measure) = each(
+    (5s, "It sings! 100 points", "Do is dead true."),
+    (6s, "It sings! 95 points", "Do is 1.3 cents flat."),
+    (1s, "A gentle waver. 78 points", "Do is 5.5 cents sharp: you let go early."),
+  )
+  tab = start_game()
+  tab.set_frame_rate(each(1, 30))
+  tab.key_down("space")
+  wait(7400ms)
+  tab.key_down("e")
+  wait(500ms)
+  if each(false, true) { tab.key_repeat("e") } else { tab.key_up("e") }
+  wait(eased - 500ms)
+  tab.key_up("space")
+  expect caption(tab) == [verdict, measure]
+}
+
+test "each way of switching counts once, shows, and leaves the focus on the pour button" {
+  way = each("e", "shift+e", "mouse", "finger")
+  tab = start_game()
+  if each(false, true) { tab.click("Tap to pour") }
+  expect tab.is_disabled("Ease")
+  tab.key_down("space")
+  for (was_eased, heading) in [(false, "Easing…"), (true, "Listen…"), (false, "Easing…")] {
+    wait(1s)
+    expect is_eased(tab) == was_eased
+    match way {
+      "mouse" => tab.click("Ease")
+      "finger" => tab.tap("Ease")
+      else => tab.press(way)
+    }
+
+    expect caption(tab)[0] == heading and tab.is_focused(css(".pour"))
+  }
+}
+
+test "the mouse switches as it goes down, however long it stays" {
+  tab = start_game()
+  tab.key_down("space")
+  wait(7400ms)
+  tab.hover("Ease")
+  tab.pointer_down()
+  wait(2s)
+  tab.pointer_up()
+  wait(3s)
+  tab.key_up("space")
+  expect caption(tab)[1] == "Do is dead true."
+}
+
+test "the browser's own shortcuts with E ease nothing" {
+  tab = start_game()
+  tab.key_down("space")
+  tab.press(each("ctrl+e", "alt+e", "meta+e"))
+  expect caption(tab)[0] == "Listen…"
+}
+
+test "a second finger switches with each tap, and none ends the pour" {
+  set_time_limit(120s)
+  tab = start_game()
+  tab.finger_down("Hold to pour", 60.0, 20.0)
+  wait(4500ms)
+  for _ in 0..12 {
+    wait(500ms)
+    tab.finger_down("Ease", 40.0, 20.0, finger: 2)
+    tab.finger_up(finger: 2)
+  }
+
+  wait(300ms)
+  tab.finger_up()
+  expect caption(tab) == ["It sings! 100 points", "Do is dead true."]
+}
+
+test "easing before the jug has tipped spills nothing, and the next hold starts uneased" {
+  tab = ease_after(200ms)
+  wait(200ms)
+  tab.key_up("space")
+  expect tab.count(css(".own .water")) == 0 and tab.is_disabled("Ease") and not is_eased(tab)
+  pour_for(tab, true_hold)
+  expect caption(tab)[1] == "Do is dead true."
+}
+
+test "the gush is eased too" {
+  (eased, verdict, measure) = each(
+    (30_200ms, "A little sour. 46 points", "Do is 13.6 cents sharp: you let go early."),
+    (40_200ms, "It sings! 100 points", "Do is dead true."),
+  )
+  tab = ease_after(200ms)
+  wait(eased)
+  tab.key_up("space")
+  expect caption(tab) == [verdict, measure]
+}
+
+test "the advice says the same on both sides of true, until the glass is full" {
+  tab = ease_after(200ms)
+  advice = caption(tab)
+  expect advice[0] == "Easing…"
+  for _ in 0..499 {
+    wait(200ms)
+    expect caption(tab) == advice
+  }
+
+  wait(600ms)
+  expect caption(tab)[0] == "It's full."
+}
+
+test "the bench's advice mentions easing, before a pour and during it" {
+  tab = start_game()
+  expect tab.has_text(css(".caption"), "ease as it slows")
+  tab.key_down("space")
+  expect tab.has_text(css(".caption"), "Ease to creep up on it.")
+}
+
+test "E does nothing to a dry glass, and an eased glass is a reference like any other" {
+  tab = start_game()
+  pour_for(tab, 9400ms)
+  tab.click("Tap to pour")
+  tab.click("Next glass")
+  wait(1s)
+  before = tab.screen()
+  tab.press("e")
+  expect tab.screen() == before
+  tab.click("Start pouring")
+  wait(7400ms)
+  tab.click("Ease")
+  wait(6s)
+  tab.click("Stop pouring")
+  wait(1s)
+  expect caption(tab) == ["It sings! 94 points", "High Do is 1.5 cents flat."]
+  expect Speaker.sing.calls.last()?.args.duet?.own.hertz.round_to(2) == 764.23
+  tab.click("Next glass")
+  tab.press("space")
+  wait(true_hold)
+  tab.press("space")
+  expect caption(tab) == ["It sings! 100 points", "Fa is dead true."]
+}
+
+test "leaving or reloading ends an eased pour, and nothing adds a drop afterward" {
+  tab = ease_after(7400ms)
+  wait(2500ms)
+  if each(true, false) { reload(tab) } else { tab.hide() }
+  tab.show()
+  tab.press("e")
+  wait(2s)
+  expect tab.is_disabled("Ease") and not is_eased(tab)
+  expect caption(tab)
+    == ["Sweet. 87 points", "Do is 3.4 cents sharp: the pour ended when you left the page."]
+}
