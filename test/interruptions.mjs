@@ -1,7 +1,7 @@
 #!/usr/bin/env node
 // Interrupts the built page in ways that a page test can't.
 import assert from "node:assert/strict";
-import { learnTrueHolds } from "./support/player.mjs";
+import { learnTrueHolds, openKnownBench } from "./support/player.mjs";
 import { record } from "./support/recorder.mjs";
 
 // The focus moves to a frame, so the browser itself sends a blur while the page stays in sight.
@@ -31,6 +31,21 @@ async function leavingEndsThePour(tab, hold) {
   await tab.space("keyUp");
   await tab.wait(1);
   assert.deepEqual(await tab.texts(".caption h2"), ["It sings! 100 points"]);
+}
+
+async function leavingEndsAnEasedPour(tab) {
+  await openKnownBench(tab);
+  await tab.space("keyDown");
+  await tab.wait(7.4);
+  await tab.press("e");
+  await tab.wait(2.5);
+  assert(await tab.run(leaveWindow));
+  await tab.wait(1);
+  await tab.run(comeBack);
+  await tab.press("e");
+  await tab.run(() => document.querySelector(".ease").click());
+  await tab.wait(1);
+  assert.deepEqual(await tab.texts(".caption > *"), ["Sweet. 87 points", "Do is 3.4 cents sharp: the pour ended when you left the page."]);
 }
 
 // The pour is true just as the left button comes up. Another goes down during it, and comes up
@@ -92,6 +107,7 @@ const sound = await record(async tab => {
       for (const slidesOff of [false, true]) await onlyTheLeftButtonPours(tab, hold, { other, liftsFirst, slidesOff });
     }
   }
+  await leavingEndsAnEasedPour(tab);
   await refusedLinkIsShown(tab);
   await playMuted(tab);
 });

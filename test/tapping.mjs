@@ -1,18 +1,10 @@
 #!/usr/bin/env node
 // Presses the built page with Tap to pour on, in ways that a page test can't.
 import assert from "node:assert/strict";
+import { openKnownBench } from "./support/player.mjs";
 import { record } from "./support/recorder.mjs";
 
-// Do is dry, and comes true after 8.4 seconds.
-const keptPlace = JSON.stringify({ pours: [{ true_after: 8400, water: 0 }], sum: 8400, was_left: false, is_on_last_screen: false });
-
-async function openBench(tab, { isTapToPour = true } = {}) {
-  await tab.visit();
-  await tab.run(text => { localStorage.clear(); sessionStorage.setItem("place", text); }, keptPlace);
-  await tab.reload();
-  if (isTapToPour) await tab.click("Tap to pour");
-  await tab.wait(1);
-}
+const openBench = (tab, { isTapToPour = true } = {}) => openKnownBench(tab, { isTapToPour });
 
 const middleOfButton = tab => tab.run(() => {
   const { x, y, width, height } = document.querySelector("section button").getBoundingClientRect();

@@ -1,6 +1,7 @@
 // The screen where the glasses are tuned.
 import browser
 import icons { Icon }
+import page
 import ./game
 import ./glass { Glass }
 import ./jug
@@ -111,6 +112,41 @@ fn press(grip: game.Grip, now: F64) {
   if game.is_holding { Window.focus("pour") }
 }
 
+fn is_on(selector: Str, x: F64, y: F64) -> Bool {
+  page.rect(selector) is some(box)
+    and box.x <= x < box.x + box.width
+    and box.y <= y < box.y + box.height
+}
+
+fn spot_at(x: F64, y: F64) -> game.Spot {
+  if is_on("#pour", x, y) { return :pour_button }
+  if is_on("#ease", x, y) { :ease_button } else { :elsewhere }
+}
+
+data Move { x: F64, y: F64, time: F64 }
+
+// A browser gathers a frame's moves into one event. On a slow screen, the move that reached a button
+// may be well before the last of them. Not every browser lists them.
+fn moves_in(event: PointerEvent) -> List<Move> {
+  if browser.event_of(event.handle)?.as<browser.PointerEvent>() is some(whole)
+      and whole.supports("getCoalescedEvents") {
+    moves = whole.get_coalesced_events()
+    if moves.size > 1 {
+      return moves.map(move => Move { x: move.client_x, y: move.client_y, time: move.time_stamp })
+    }
+  }
+
+  [Move { x: event.client_x, y: event.client_y, time: event.time_stamp }]
+}
+
+fn slide(event: PointerEvent) {
+  if not game.is_holding { return }
+  grip = grip_of(event)
+  for move in moves_in(event) {
+    game.slide(grip, spot_at(move.x, move.y), move.time)
+  }
+}
+
 // Having `on.pointermove` makes the button follow a pointer that slides off it. A mouse sends no
 // `pointerup` until all of its buttons are up.
 view PourButton() {
@@ -133,7 +169,7 @@ view PourButton() {
     autofocus
     on.pointerdown={if event.button == 0 { press(grip_of(event), event.time_stamp) }}
     on.mousedown={undo_double_tap(event)}
-    on.pointermove={}
+    on.pointermove={slide(event)}
     on.pointerup={game.release(grip_of(event), event.time_stamp)}
     on.mouseup={if event.button == 0 { game.release(:mouse, event.time_stamp) }}
     on.pointercancel={game.lose_grip(grip_of(event), event.time_stamp)}

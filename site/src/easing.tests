@@ -164,3 +164,78 @@ test "leaving or reloading ends an eased pour, and nothing adds a drop afterward
   expect caption(tab)
     == ["Sweet. 87 points", "Do is 3.4 cents sharp: the pour ended when you left the page."]
 }
+
+type Pointer = mouse | finger
+
+fn hold_with(tab: BrowserTab, pointer: Pointer) {
+  if pointer == :finger { return tab.finger_down(css(".pour"), 60.0, 20.0) }
+  tab.point_at(css(".pour"), 60.0, 20.0)
+  tab.pointer_down()
+}
+
+fn slide(tab: BrowserTab, pointer: Pointer, target: Str, x: F64 = 40.0) {
+  if pointer == :finger { tab.finger_move(target, x, 20.0) } else { tab.point_at(target, x, 20.0) }
+}
+
+fn let_go(tab: BrowserTab, pointer: Pointer) {
+  if pointer == :finger { tab.finger_up() } else { tab.pointer_up() }
+}
+
+fn slide_out_and_back(tab: BrowserTab, pointer: Pointer) {
+  for (target, time) in [("Ease", 2s), (css(".stage"), 2s), (css(".pour"), 3s)] {
+    wait(time)
+    slide(tab, pointer, target)
+  }
+}
+
+test "sliding onto Ease eases, sliding back restores, and the table changes nothing" {
+  set_time_limit(120s)
+  pointer = Pointer.all[each(0..2)]
+  plain = start_game()
+  pour_for(plain, 9400ms)
+  tab = start_game()
+  hold_with(tab, pointer)
+  slide_out_and_back(tab, pointer)
+  wait(6400ms)
+  let_go(tab, pointer)
+  expect caption(tab)[0] == "A gentle waver. 73 points"
+  expect plain.stored(:session, "place") is some(kept) and tab.stored(:session, "place") == kept
+}
+
+test "a mouse that isn't holding the jug eases nothing, even if its button is down" {
+  set_time_limit(120s)
+  tab = start_game()
+  tab.key_down("space")
+  if each(false, true) { hold_with(tab, :mouse) }
+  slide_out_and_back(tab, :mouse)
+  wait(1400ms)
+  tab.key_up("space")
+  expect caption(tab)[1] == "Do is dead true."
+}
+
+test "moving about on one button doesn't undo E" {
+  set_time_limit(120s)
+  pointer = Pointer.all[each(0..2)]
+  tab = start_game()
+  hold_with(tab, pointer)
+  tab.press("e")
+  slide(tab, pointer, css(".pour"), x: 90.0)
+  expect is_eased(tab)
+  slide(tab, pointer, "Ease")
+  expect is_eased(tab) and tab.is_focused(css(".pour"))
+  tab.press("e")
+  slide(tab, pointer, "Ease", x: 60.0)
+  expect not is_eased(tab)
+}
+
+test "letting go on another button ends the pour, and presses nothing" {
+  set_time_limit(120s)
+  (pointer, target) = (Pointer.all[each(0..2)], each("Ease", "Mute"))
+  tab = start_game()
+  hold_with(tab, pointer)
+  wait(true_hold)
+  slide(tab, pointer, target)
+  let_go(tab, pointer)
+  wait(1s)
+  expect caption(tab)[1] == "Do is dead true." and tab.count(css("[aria-pressed=true]")) == 0
+}

@@ -15,8 +15,11 @@ pub type Screen = welcome | lesson | bench | finale
 // to pour, a `latch` holds the jug from one press to the next.
 pub type Grip = mouse | pointer(id: Int) | key(name: Text) | latch
 
+// Where a pointer can be while it holds the jug.
+pub type Spot = pour_button | ease_button | elsewhere
+
 // `since` is on the clock that events and frames share, in milliseconds.
-data Hold { grip: Grip, since: F64, pace: Pace = Pace() }
+data Hold { grip: Grip, since: F64, pace: Pace = Pace(), spot: Spot = :pour_button }
 
 fn Hold.elapsed(self, now: F64) -> Elapsed {
   (now - @since).round().to_int_clamped(0, Int.max_value())
@@ -137,6 +140,16 @@ pub fn lose_grip(grip: Grip, now: F64) {
 
 pub fn switch_ease(now: F64) {
   if edit @hold is some(hold) { hold.pace.switch(hold.elapsed(now)) }
+}
+
+// Only arriving on a button counts, so that a finger's wobble can't undo another hand's switch.
+pub fn slide(grip: Grip, spot: Spot, now: F64) {
+  if edit @hold is some(hold) and hold.grip == grip and hold.spot != spot {
+    hold.spot = spot
+    if spot == (if hold.pace.is_eased { :pour_button } else { :ease_button }) {
+      hold.pace.switch(hold.elapsed(now))
+    }
+  }
 }
 
 fn pour_until(now: F64) {

@@ -27,7 +27,7 @@ pub view Welcome() {
       </li>
       <li>
         <b>"Ease the stream."</b>
-        " Press Ease or E to slow the water, and creep up on the note."
+        " {game.words.to_ease} to slow the water, and creep up on the note."
       </li>
       <li>
         <b>"One pour each."</b> " Your glass becomes the next one's reference, flaws and all."

@@ -36,6 +36,7 @@ pub data Directions {
   to_end: Text,
   ended: Text,
   to_go_on: Text,
+  to_ease: Text,
   after_too_brief: Text,
 }
 
@@ -44,6 +45,7 @@ pub const holding = Directions {
   to_end: "Let go",
   ended: "let go",
   to_go_on: "Keep holding",
+  to_ease: "Slide onto Ease or press E",
   after_too_brief: "Keep the button held down for the whole pour.",
 }
 
@@ -52,6 +54,7 @@ pub const tapping = Directions {
   to_end: "Stop",
   ended: "stopped",
   to_go_on: "Keep pouring",
+  to_ease: "Press Ease or E",
   after_too_brief: "Press once to start, and let it run before you stop.",
 }
 

@@ -48,3 +48,15 @@ export async function learnTrueHolds(tab) {
   const code = new URL(await tab.run(() => link)).searchParams.get("set");
   return code.slice(1, -1).split("_").map(pour => parseInt(pour) / 1000);
 }
+
+// Opens the bench at a dry glass that comes true after 8.4 seconds. `waters` are the glasses before it.
+export async function openKnownBench(tab, { isTapToPour = false, waters = [] } = {}) {
+  const pours = [...waters, 0].map(water => ({ true_after: 8400, water }));
+  const sum = pours.reduce((total, pour) => total + pour.true_after + pour.water, 0);
+  const place = JSON.stringify({ pours, sum, was_left: false, is_on_last_screen: false });
+  await tab.visit();
+  await tab.run(text => { localStorage.clear(); sessionStorage.setItem("place", text); }, place);
+  await tab.reload();
+  if (isTapToPour) await tab.click("Tap to pour");
+  await tab.wait(1);
+}

@@ -1,0 +1,76 @@
+#!/usr/bin/env node
+// Eases the built page's pour in ways that a page test can't.
+import assert from "node:assert/strict";
+import { openKnownBench } from "./support/player.mjs";
+import { record } from "./support/recorder.mjs";
+
+const caption = tab => tab.texts(".caption > *");
+const deadTrue = ["It sings! 100 points", "Do is dead true."];
+
+const middleOf = (tab, selector) => tab.run(selector => {
+  const { x, y, width, height } = document.querySelector(selector).getBoundingClientRect();
+  return { x: x + width / 2, y: y + height / 2 };
+}, selector);
+
+// A screen reader may move the focus, and may make up a pointer's events before its click.
+const sendEvents = (tab, selector, names) => tab.run((selector, names) => {
+  const button = document.querySelector(selector);
+  button.focus();
+  for (const name of names) button.dispatchEvent(new PointerEvent(name, { bubbles: true, pointerId: 1 }));
+}, selector, names);
+
+async function aScreenReaderEases(tab, names) {
+  await openKnownBench(tab, { isTapToPour: true, waters: [72_500] });
+  await tab.press("e");
+  await sendEvents(tab, ".pour", names);
+  await tab.wait(7.4);
+  await sendEvents(tab, ".ease", names);
+  await tab.wait(6);
+  assert.equal(await tab.run(() => document.activeElement.id), "pour");
+  await sendEvents(tab, ".pour", names);
+  await tab.wait(1);
+  assert.deepEqual(await caption(tab), ["It sings! 94 points", "High Do is 1.5 cents flat."]);
+}
+
+// The mouse reaches Ease at 7.4 s, and moves about on it. A busy page hears of all that at 7.7 s.
+async function aSlideCountsFromWhenItWasMade(tab) {
+  await openKnownBench(tab);
+  const [pour, ease] = [await middleOf(tab, ".pour"), await middleOf(tab, ".ease")];
+  await tab.send("Input.dispatchMouseEvent", { type: "mousePressed", button: "left", ...pour });
+  await tab.wait(7.7);
+  await tab.run((pour, ease) => {
+    const move = ({ x, y }, ago, more) => Object.defineProperty(
+      new PointerEvent("pointermove", { bubbles: true, pointerType: "mouse", clientX: x, clientY: y, ...more }),
+      "timeStamp",
+      { value: performance.now() - ago },
+    );
+    const coalescedEvents = [move(pour, 400), move(ease, 300), move(ease, 0)];
+    document.querySelector(".pour").dispatchEvent(move(ease, 0, { coalescedEvents }));
+  }, pour, ease);
+  await tab.wait(4.7);
+  await tab.send("Input.dispatchMouseEvent", { type: "mouseReleased", button: "left", ...ease });
+  await tab.wait(1);
+  assert.deepEqual(await caption(tab), deadTrue);
+}
+
+// E goes down at 7.4 s, and a busy page hears of it at 7.7 s.
+async function aKeyCountsFromWhenItWasPressed(tab) {
+  await openKnownBench(tab);
+  await tab.space("keyDown");
+  await tab.wait(7.7);
+  await tab.run(() => {
+    const event = new KeyboardEvent("keydown", { bubbles: true, key: "e" });
+    document.activeElement.dispatchEvent(Object.defineProperty(event, "timeStamp", { value: performance.now() - 300 }));
+  });
+  await tab.wait(4.7);
+  await tab.space("keyUp");
+  await tab.wait(1);
+  assert.deepEqual(await caption(tab), deadTrue);
+}
+
+await record(async tab => {
+  await aScreenReaderEases(tab, ["click"]);
+  await aScreenReaderEases(tab, ["pointerdown", "mousedown", "pointerup", "mouseup", "click"]);
+  await aSlideCountsFromWhenItWasMade(tab);
+  await aKeyCountsFromWhenItWasPressed(tab);
+});
