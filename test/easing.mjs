@@ -3,6 +3,7 @@
 import assert from "node:assert/strict";
 import { openKnownBench } from "./support/player.mjs";
 import { record } from "./support/recorder.mjs";
+import { assertNear, centsAbove, times } from "./support/sound.mjs";
 
 const caption = tab => tab.texts(".caption > *");
 const deadTrue = ["It sings! 100 points", "Do is dead true."];
@@ -68,9 +69,36 @@ async function aKeyCountsFromWhenItWasPressed(tab) {
   assert.deepEqual(await caption(tab), deadTrue);
 }
 
-await record(async tab => {
+// Do is eased 2 seconds short of true, and is let go when it's true. Gives when the pour started.
+async function pourEased(tab) {
+  await openKnownBench(tab);
+  await tab.wait(1);
+  const pressed = await tab.time();
+  await tab.space("keyDown");
+  await tab.wait(6.4);
+  await tab.press("e");
+  await tab.wait(10);
+  await tab.space("keyUp");
+  await tab.wait(1);
+  assert.deepEqual(await caption(tab), deadTrue);
+  return pressed;
+}
+
+let pressed;
+const sound = await record(async tab => {
   await aScreenReaderEases(tab, ["click"]);
   await aScreenReaderEases(tab, ["pointerdown", "mousedown", "pointerup", "mouseup", "click"]);
   await aSlideCountsFromWhenItWasMade(tab);
   await aKeyCountsFromWhenItWasPressed(tab);
+  pressed = await pourEased(tab);
 });
+
+// The trickle lowers Do by 6.7 cents a second here. The pitch bends at the switch, and doesn't jump.
+const alone = sound.without(sound.toneNear(384, pressed - 0.7, 1.2));
+const centsAt = seconds => centsAbove(alone.toneNear(386, pressed + seconds, 0.2).hertz, 384);
+for (const seconds of times(5.4, 6.3, 0.3)) assertNear(centsAt(seconds), 13.6 + 6.7 * (6.4 - seconds), 0.25, `Do at ${seconds} s`);
+for (const seconds of times(6.5, 16.3, 0.3)) assertNear(centsAt(seconds), 1.36 * (16.4 - seconds), 0.25, `Do at ${seconds} s`);
+
+// No glass comes near this frequency, so it's all water. Its bubbles repeat every 3 seconds.
+const [plain, eased] = [5, 8].map(start => sound.throb(1150, pressed + start, pressed + start + 1.3).loudest);
+assert(0.3 * plain < eased && eased < 0.7 * plain, `The water goes from ${plain} to ${eased} when it's eased.`);

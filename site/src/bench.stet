@@ -25,7 +25,7 @@ pub view Bench() {
       </h1>
       <Progress/>
     </hgroup>
-    <Stage glass={glass} reference={game.reference} held_for={game.held_for}/>
+    <Stage glass={glass} reference={game.reference} held_for={game.held_for} is_eased={game.is_eased}/>
     <div class="caption" role="status">
       if game.set.open is none { <Outcome glass={glass}/> } else { <Advice glass={glass}/> }
     </div>

@@ -122,6 +122,24 @@ test "the advice says the same on both sides of true, until the glass is full" {
   expect caption(tab)[0] == "It's full."
 }
 
+fn stream(tab: BrowserTab) -> (F64, F64) {
+  width = tab.attribute(css(".stream"), "stroke-width")?.to_float() else panic("it has no width")
+  (width, Speaker.sing.calls.last()?.args.duet?.flow else panic("nothing is singing"))
+}
+
+test "eased, the jug tips back, and the stream looks and sounds thinner until it's restored" {
+  tab = start_game()
+  tab.key_down("space")
+  wait(5s)
+  (width, flow) = stream(tab)
+  tab.press("e")
+  (eased_width, eased_flow) = stream(tab)
+  expect 1.0 < eased_width < 0.7 * width and 0.0 < eased_flow < 0.7 * flow
+  expect tab.count(css(".tipped.eased")) == 1
+  tab.press("e")
+  expect stream(tab) == (width, flow) and tab.count(css(".tipped:not(.eased)")) == 1
+}
+
 test "the bench's advice mentions easing, before a pour and during it" {
   tab = start_game()
   expect tab.has_text(css(".caption"), "ease as it slows")

@@ -4,12 +4,14 @@
 .jug-water { transform: rotate(-8deg) translateY(30px); fill: hsl(200 75% 72% / 0.4) }
 .tipped { transform: translate(0, 0) rotate(58deg) }
 .tipped .jug-water { transform: rotate(-58deg) translateY(0) }
+.tipped.eased { transform: translate(0, 0) rotate(42deg) }
+.tipped.eased .jug-water { transform: rotate(-42deg) translateY(0) }
 
 .jug-wall { fill: hsl(210 50% 80% / 0.07); stroke: hsl(210 50% 90% / 0.7); stroke-width: 1.3; stroke-linejoin: round }
 .handle { fill: none; stroke: hsl(210 50% 88% / 0.4); stroke-width: 6 }
 
 .stream { fill: none; stroke: hsl(200 80% 80% / 0.65); stroke-linecap: round }
-.glints { stroke: white; stroke-width: 1.2; stroke-dasharray: 9 21 }
+.glints { stroke: white; stroke-dasharray: 9 21 }
 .splash { stroke: white; stroke-width: 1; transform-box: fill-box; transform-origin: center }
 
 .across { transform: translateX(var(--reach)) }

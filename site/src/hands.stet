@@ -9,14 +9,14 @@ const jug_outline =
 const spout_x = -22.0
 const spout_y = -256.0
 
-pub view Jug(held_for: Int, surface: Ring) {
+pub view Jug(held_for: Int, is_eased: Bool, surface: Ring) {
   live flow = jug.flow_after(held_for)
 
   if @flow > 0.0 {
-    <Stream held_for={held_for} flow={@flow} surface={surface}/>
+    <Stream held_for={held_for} width={(3.0 + 4.5 * @flow) * jug.thinning(is_eased)} surface={surface}/>
   }
   <g transform="translate({spout_x} {spout_y})">
-    <g class="jug" class.tipped={0 < held_for < jug.filling_time}>
+    <g class="jug" class.tipped={0 < held_for < jug.filling_time} class.eased={is_eased}>
       <clipPath id="inside-jug"><path d={jug_outline}/></clipPath>
       <path class="handle" d="M -72 10 C -112 0 -116 52 -86 64"/>
       <g clip-path="url(#inside-jug)">
@@ -28,13 +28,13 @@ pub view Jug(held_for: Int, surface: Ring) {
   </g>
 }
 
-view Stream(held_for: Int, flow: F64, surface: Ring) {
+view Stream(held_for: Int, width: F64, surface: Ring) {
   live fall =
     "M {spout_x - 2.0} {spout_y} C -4 {spout_y + 2.0} 0 {spout_y + 30.0} 0 {-surface.height}"
 
-  <g class="stream" stroke-width={1.5 + 6.0 * flow}>
+  <g class="stream" stroke-width={width}>
     <path d={@fall}/>
-    <path class="glints" d={@fall} stroke-dashoffset={-held_for / 5}/>
+    <path class="glints" d={@fall} stroke-width={width * 0.4} stroke-dashoffset={-held_for / 5}/>
     <ellipse class="splash" cy={-surface.height} rx={min(surface.radius, 15.0)} ry="3"/>
   </g>
 }

@@ -33,3 +33,6 @@ pub fn flow_after(held: Int) -> F64 {
   trickle = 0.09
   trickle + (1.0 - trickle) * F64(gush_left) / F64(gush_time)
 }
+
+// How much of its width and loudness the stream keeps. At a fifth, the trickle would seem gone.
+pub fn thinning(is_eased: Bool) -> F64 { if is_eased { 0.5 } else { 1.0 } }

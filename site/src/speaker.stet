@@ -23,12 +23,12 @@ pub port Speaker {
   is_blocked() -> Bool
 }
 
-pub fn duet(glass: Glass, held_for: Int) -> Duet {
+pub fn duet(glass: Glass, held_for: Int, is_eased: Bool = false) -> Duet {
   interval = glass.note.interval
   Duet {
     reference: Voice { hertz: hertz(glass.reference), harmonic: interval.reference_harmonic },
     own: Voice { hertz: hertz(glass.pitch()), harmonic: interval.own_harmonic },
-    flow: jug.flow_after(held_for),
+    flow: jug.flow_after(held_for) * jug.thinning(is_eased),
   }
 }
 

@@ -9,7 +9,7 @@ import ./wording
 
 const makers_water = 55_000
 
-pub view Stage(glass: Glass, reference: Glass?, held_for: Int) {
+pub view Stage(glass: Glass, reference: Glass?, held_for: Int, is_eased: Bool = false) {
   live shape = glass.shape()
   live reference_shape: Shape? = reference?.shape()
   live own_outline = outline.of(@shape)
@@ -33,7 +33,7 @@ pub view Stage(glass: Glass, reference: Glass?, held_for: Int) {
       </g>
       <g class="own note-{glass.note.name}" transform="translate(160 0)">
         <Wineglass outline={@own_outline} water={glass.water} is_singing={true}/>
-        <Jug held_for={held_for} surface={@own_outline.surface(glass.water)}/>
+        <Jug held_for={held_for} is_eased={is_eased} surface={@own_outline.surface(glass.water)}/>
         <Finger rim={@own_outline.rim()}/>
         <text y="34">{glass.note.label}</text>
       </g>
