@@ -25,7 +25,12 @@ pub view Bench() {
       </h1>
       <Progress/>
     </hgroup>
-    <Stage glass={glass} reference={game.reference} held_for={game.held_for} is_eased={game.is_eased}/>
+    <Stage
+      glass={glass}
+      reference={game.reference}
+      held_for={game.held_for}
+      is_eased={game.is_eased}
+    />
     <div class="caption" role="status">
       if game.set.open is none { <Outcome glass={glass}/> } else { <Advice glass={glass}/> }
     </div>
@@ -125,8 +130,8 @@ fn spot_at(x: F64, y: F64) -> game.Spot {
 
 data Move { x: F64, y: F64, time: F64 }
 
-// A browser gathers a frame's moves into one event. On a slow screen, the move that reached a button
-// may be well before the last of them. Not every browser lists them.
+// A browser gathers a frame's moves into one event. On a slow screen, the move that reached a
+// button may be well before the last of them. Not every browser lists them.
 fn moves_in(event: PointerEvent) -> List<Move> {
   if browser.event_of(event.handle)?.as<browser.PointerEvent>() is some(whole)
       and whole.supports("getCoalescedEvents") {
@@ -142,9 +147,7 @@ fn moves_in(event: PointerEvent) -> List<Move> {
 fn slide(event: PointerEvent) {
   if not game.is_holding { return }
   grip = grip_of(event)
-  for move in moves_in(event) {
-    game.slide(grip, spot_at(move.x, move.y), move.time)
-  }
+  for move in moves_in(event) { game.slide(grip, spot_at(move.x, move.y), move.time) }
 }
 
 // Having `on.pointermove` makes the button follow a pointer that slides off it. A mouse sends no

@@ -13,7 +13,11 @@ pub view Jug(held_for: Int, is_eased: Bool, surface: Ring) {
   live flow = jug.flow_after(held_for)
 
   if @flow > 0.0 {
-    <Stream held_for={held_for} width={(3.0 + 4.5 * @flow) * jug.thinning(is_eased)} surface={surface}/>
+    <Stream
+      held_for={held_for}
+      width={(3.0 + 4.5 * @flow) * jug.thinning(is_eased)}
+      surface={surface}
+    />
   }
   <g transform="translate({spout_x} {spout_y})">
     <g class="jug" class.tipped={0 < held_for < jug.filling_time} class.eased={is_eased}>
@@ -39,11 +43,18 @@ view Stream(held_for: Int, width: F64, surface: Ring) {
   </g>
 }
 
-// It swings across and, a quarter turn behind, up and down, which takes it round the rim.
-pub view Finger(rim: Ring, leans_left: Bool = false) {
-  <g transform="translate(0 {-rim.height}) scale({if leans_left { -1 } else { 1 }} 1)">
+// It swings across and, a quarter turn behind, up and down, which takes it round the rim. One that
+// `keeps_aside` rubs to and fro on the side that's away from the jug, and so never hides the
+// stream.
+pub view Finger(rim: Ring, leans_left: Bool = false, keeps_aside: Bool = false) {
+  live depth = rim.radius * flattening * if keeps_aside { 0.75 } else { 1.0 }
+
+  <g
+    class.aside={keeps_aside}
+    transform="translate(0 {-rim.height}) scale({if leans_left { -1 } else { 1 }} 1)"
+  >
     <g class="across" style.--reach="{rim.radius}px">
-      <g class="along" style.--reach="{rim.radius * flattening}px">
+      <g class="along" style.--reach="{@depth}px">
         <g transform="rotate(32)">
           <path fill="url(#skin)" d="M -12 -84 L -9 -10 A 9 11 0 0 0 9 -10 L 13 -84 Z"/>
           <rect class="nail" x="-5" y="-19" width="11" height="15" rx="5"/>

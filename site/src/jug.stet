@@ -35,4 +35,6 @@ pub fn flow_after(held: Int) -> F64 {
 }
 
 // How much of its width and loudness the stream keeps. At a fifth, the trickle would seem gone.
-pub fn thinning(is_eased: Bool) -> F64 { if is_eased { 0.5 } else { 1.0 } }
+pub fn thinning(is_eased: Bool) -> F64 {
+  if is_eased { 0.5 } else { 1.0 }
+}

@@ -34,7 +34,7 @@ pub view Stage(glass: Glass, reference: Glass?, held_for: Int, is_eased: Bool = 
       <g class="own note-{glass.note.name}" transform="translate(160 0)">
         <Wineglass outline={@own_outline} water={glass.water} is_singing={true}/>
         <Jug held_for={held_for} is_eased={is_eased} surface={@own_outline.surface(glass.water)}/>
-        <Finger rim={@own_outline.rim()}/>
+        <Finger rim={@own_outline.rim()} keeps_aside={true}/>
         <text y="34">{glass.note.label}</text>
       </g>
       <g transform="translate(0 -128)">
