@@ -29,6 +29,28 @@ test "the lesson pours a glass until it's true, and can be heard again" {
   expect caption(tab)[0] == "Two glasses, out of tune"
 }
 
+// Waits through the three seconds before the pour and the eleven of it, to the frame that eases.
+fn wait_for_easing(tab: BrowserTab) {
+  wait(13_950ms)
+  expect caption(tab)[0] == "Slower, and slower…" and tab.count(css(".eased")) == 0
+  for _ in 0..100 {
+    if caption(tab)[0] != "Easing…" { wait(5ms) }
+  }
+
+  expect caption(tab)[0] == "Easing…" and tab.count(css(".tipped.eased")) == 1
+}
+
+test "the lesson eases after 11 seconds of pouring, and is true at 16" {
+  tab = open_lesson()
+  tab.set_frame_rate(each(5, 60))
+  wait_for_easing(tab)
+  expect tab.texts(css(".rate")) == ["1.6 throbs a second"]
+  wait(4700ms)
+  expect caption(tab)[0] == "Easing…"
+  wait(320ms)
+  expect caption(tab)[0] == "Still. Let go!" and tab.texts(css(".rate")) == ["0.0 throbs a second"]
+}
+
 test "a lesson that's cut short leaves nothing in the player's glass" {
   tab = open_lesson()
   wait(8s)

@@ -23,7 +23,7 @@ pub port Speaker {
   is_blocked() -> Bool
 }
 
-pub fn duet(glass: Glass, held_for: Int, is_eased: Bool = false) -> Duet {
+pub fn duet(glass: Glass, held_for: Int, is_eased: Bool) -> Duet {
   interval = glass.note.interval
   Duet {
     reference: Voice { hertz: hertz(glass.reference), harmonic: interval.reference_harmonic },

@@ -9,7 +9,7 @@ import ./wording
 
 const makers_water = 55_000
 
-pub view Stage(glass: Glass, reference: Glass?, held_for: Int, is_eased: Bool = false) {
+pub view Stage(glass: Glass, reference: Glass?, held_for: Int, is_eased: Bool) {
   live shape = glass.shape()
   live reference_shape: Shape? = reference?.shape()
   live own_outline = outline.of(@shape)
