@@ -1,10 +1,19 @@
 // The page pours a spare glass by itself, to show what to listen for.
 import ./game
 import ./glass { Glass }
+import ./glass_set
 import ./jug
 import ./pace { Elapsed, Pace }
+import ./scale { Note }
 import ./stage { Stage }
 import ./wording { Directions }
+
+table Example | note: Note | heading: Str                       | throb: Str {
+  unison      | :do        | "What to listen for"               | "throb"
+  third       | :la        | "Listen for a faint, high shimmer" | "shimmer"
+}
+
+const pure_fa = glass_set.flawless().glass_for(:fa)
 
 const true_after = 12_000
 const pause_before = 3s
@@ -15,12 +24,22 @@ const stops_at = 16_000
 
 var poured_for: Elapsed = 0
 var replays = 0
+var example = Example.unison
 
 live is_over = @poured_for == stops_at
 pub live is_eased = eases_at <= @poured_for < stops_at
 pub live held_for = if @is_over { 0 } else { plain_time(@poured_for) }
 live water = jug.water_after(plain_time(@poured_for))
-pub live glass = Glass { note: :do, reference: 0, true_after, water: @water }
+
+// This is none for the unison, which is tuned against the maker's glass.
+live reference: Glass? = if @example == :third { pure_fa } else { none }
+
+pub live glass = Glass {
+  note: @example.note,
+  reference: @reference?.pitch() else glass_set.makers_pitch,
+  true_after,
+  water: @water,
+}
 
 fn plain_time(now: Elapsed) -> Int {
   var pace = Pace()
@@ -29,10 +48,14 @@ fn plain_time(now: Elapsed) -> Int {
 }
 
 task pour {
-  restart on game.screen, @replays
+  restart on game.screen, @replays, @example
 
   @poured_for = 0
-  if game.screen != :lesson { return }
+  if game.screen != :lesson {
+    @example = :unison
+    return
+  }
+
   await sleep(pause_before)
   var last_frame = await Window.next_frame()
   var elapsed = 0.0
@@ -48,31 +71,37 @@ task pour {
   }
 }
 
-fn commentary(held: Int, words: Directions) -> (Text, Text) {
+fn commentary(example: Example, held: Int, words: Directions) -> (Text, Text) {
   match held {
+    0..=5499 if example == :third =>
+      ("La, a third above Fa", "Its throb is a faint, high shimmer, far above the two notes.")
     0 => ("Two glasses, out of tune", "The dry one is too high, and together they buzz.")
     1..=5499 => ("Water lowers the pitch", "As the two draw closer, the buzz opens into a throb.")
-    5500..=9499 => ("The throb slows", "{words.to_go_on}, and listen to it stretch out.")
+    5500..=9499 => ("The {example.throb} slows", "{words.to_go_on}, and listen to it stretch out.")
     _ if held < eases_at => ("Slower, and slower…", "It's nearly there.")
     _ if held < stops_at =>
       ("Easing…", "The jug tips back to ease the stream, and creeps up on the note.")
-    else => ("Still. {words.to_end}!", "Any more water, and the throb would come back.")
+    else => ("Still. {words.to_end}!", "Any more water, and the {example.throb} would come back.")
   }
 }
 
 pub view Lesson() {
-  live (headline, detail) = commentary(@poured_for, game.words)
+  live (headline, detail) = commentary(@example, @poured_for, game.words)
+  live other: Example = if @example == :third { :unison } else { :third }
 
   <section class="screen fitted">
     <hgroup>
-      <h1>"What to listen for"</h1>
+      <h1>{@example.heading}</h1>
       <p class="rate">"{@glass.throb_rate().to_fixed(1)} throbs a second"</p>
     </hgroup>
-    <Stage glass={@glass} reference={none} held_for={@held_for} is_eased={@is_eased}/>
+    <Stage glass={@glass} reference={@reference} held_for={@held_for} is_eased={@is_eased}/>
     <div class="caption" role="status"><h2>{@headline}</h2><p>{@detail}</p></div>
     <div class="buttons">
       <button class="primary grand" autofocus on.click={game.start()}>"Start tuning"</button>
       <button class="grand lesser" on.click={@replays += 1}>"Again"</button>
+      <button class="grand lesser other" on.click={@example = @other}>
+        "Hear a {@other.name}"
+      </button>
     </div>
   </section>
 }

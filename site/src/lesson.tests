@@ -62,3 +62,54 @@ test "a lesson that's cut short leaves nothing in the player's glass" {
   tab.click("Show me how")
   expect caption(tab)[0] == "Two glasses, out of tune"
 }
+
+fn sung() -> (F64, F64) {
+  duet = Speaker.sing.calls.last()?.args.duet else panic("nothing is singing")
+  (duet.reference.hertz.round_to(2), duet.own.hertz.round_to(2))
+}
+
+test "Hear a third does the same for La against a pure Fa, and leaves Do dry and uneased" {
+  tab = open_lesson()
+  tab.set_frame_rate(each(5, 60))
+  wait(each(0s, 16s))
+  tab.click("Hear a third")
+  expect tab.texts(css(".stage text")) == ["Fa", "La"]
+  expect caption(tab)[1].contains("a faint, high shimmer")
+  wait_for_easing(tab)
+  expect tab.texts(css(".rate")) == ["12.8 throbs a second"] and sung().0 == 512.0
+  wait(5020ms)
+  expect tab.texts(css(".rate")) == ["0.0 throbs a second"] and sung() == (512.0, 640.0)
+  tab.click("Start tuning")
+  expect caption(tab)[0] == "Glass 1 of 8, the burgundy glass"
+  expect tab.count(css(".own .water, .eased")) == 0
+}
+
+test "Again repeats the example that's showing, and the lesson always opens at the unison" {
+  tab = open_lesson()
+  tab.click("Hear a third")
+  wait(16s)
+  tab.click("Again")
+  expect caption(tab)[0] == "La, a third above Fa" and tab.count(css(".own .water, .eased")) == 0
+  wait(16s)
+  if each(true, false) {
+    tab.click("Hear a unison")
+  } else {
+    tab.click("Start over")
+    tab.click("Show me how")
+  }
+
+  expect tab.texts(css(".rate")) == ["40.9 throbs a second"] and sung().0 == 384.0
+  expect tab.is_visible("Hear a third")
+}
+
+test "both examples fit a small phone, either way up" {
+  set_time_limit(120s)
+  (width, height) = each((320, 568), (568, 320))
+  tab = open_lesson()
+  tab.resize(width, height)
+  for label in ["Hear a third", "Hear a unison"] {
+    tab.click(label)
+    expect tab.bounding_box(css("main")).height == F64(height)
+    expect not tab.overflows_horizontally(css("html, .buttons button"))
+  }
+}
