@@ -2,6 +2,7 @@
 import icons { Icon }
 import ./game
 import ./glass { full_marks }
+import ./keeping
 import ./recital { Players }
 import ./report { Report }
 import ./scale { glass_count }
@@ -24,12 +25,23 @@ pub view Finale() {
     <Programme/>
     <Report glasses={game.set.finished}/>
     <div class="buttons">
-      <button class="primary grand" on.click={game.start()}>
-        if game.is_friends_set { "Tune your own" } else { "Tune a new set" }
-      </button>
+      if game.is_friends_set and keeping.kept_place is not none {
+        <button class="primary grand" on.click={go_back()}>"Back to your set"</button>
+      } else {
+        <button class="primary grand" on.click={game.start()}>
+          if game.is_friends_set { "Tune your own" } else { "Tune a new set" }
+        </button>
+      }
       <ShareButton/>
     </div>
   </section>
+}
+
+// The player may be coming back to this same screen, where a friend's tune mustn't play on.
+fn go_back() {
+  recital.stop()
+  Window.scroll("html", 0, 0)
+  game.leave_friends_set(keeping.kept_place)
 }
 
 view Best() {

@@ -99,6 +99,13 @@ pub fn return_to(kept: Place?) {
   }
 }
 
+// The next screen may have Tune a new set just where the button was, so it settles first.
+pub fn leave_friends_set(kept: Place?) {
+  @friends_set = none
+  return_to(kept)
+  settle()
+}
+
 pub fn hear() { @is_unheard = false }
 
 pub fn open_lesson() { @screen = :lesson }

@@ -1,19 +1,21 @@
 // Keeps the player's place in the tab's own storage, so that a set outlasts a reload.
 import ./game
-import ./place
+import ./place { Place }
 
 const key = "place"
 
 // What the tab held when this page last read or wrote it.
 var kept: Text? = none
 
+pub live kept_place: Place? = if @kept is some(text) { place.read(text) } else { none }
+
 // Back can revive an old page just as it was, though a later one has poured more glasses since.
 task come_back {
   loop {
     found = Storage.get(:session, key)
     if found != @kept {
-      game.return_to(if found is some(text) { place.read(text) } else { none })
       @kept = found
+      game.return_to(@kept_place)
     }
 
     await Window.wait_for(["pageshow"])

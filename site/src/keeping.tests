@@ -156,12 +156,64 @@ test "opening a friend's link leaves the kept set alone, and a new tab starts af
   tab.hide()
   tab.visit(friends_link)
   reload(tab)
-  expect tab.texts(css(".score, .best, .primary")) == ["800 of 800 points", "Tune your own"]
+  expect tab.texts(css(".score, .best, .primary")) == ["800 of 800 points", "Back to your set"]
   expect tab.stored(:local, "best-score") is none
   tab.hide()
   tab.visit("/")
   expect points(tab) == ["73", "100", "100"]
   expect open_tab("/").is_visible("Show me how")
+}
+
+fn open_friends_link(tab: BrowserTab) {
+  tab.hide()
+  tab.visit(friends_link)
+  tab.show()
+}
+
+test "Back to your set shows the same glasses and the same dry one, and so does a reload" {
+  tab = with_three_glasses()
+  tab.click("Next glass")
+  before = (tab.screen(), tab.stored(:session, key))
+  open_friends_link(tab)
+  expect not tab.is_visible("Tune your own")
+  tab.click("Back to your set")
+  wait(1s)
+  expect (tab.screen(), tab.stored(:session, key)) == before
+  expect points(tab) == ["73", "100", "100"] and tab.texts(css("h1 em")) == ["La"]
+  expect_no_change_on_reload(tab)
+  expect Cupboard.pick.calls.size == 4
+  expect open_tab(friends_link).texts(css(".primary")) == ["Tune your own"]
+}
+
+test "Back to your set shows a result that was showing, and why its pour ended" {
+  tab = start_game()
+  tab.key_down("space")
+  wait(7400ms)
+  open_friends_link(tab)
+  tab.key_up("space")
+  tab.click("Back to your set")
+  expect caption(tab)[1] == "Do is 6.8 cents sharp: the pour ended when you left the page."
+}
+
+test "Back to your set shows a finished set from the top, in silence, even after a double click" {
+  set_time_limit(120s)
+  tab = play_through(late_do)
+  open_friends_link(tab)
+  tab.click("Play this set")
+  wait(1s)
+  so_far = Speaker.ring.calls.size
+  tab.double_click("Back to your set")
+  wait(3s)
+  expect so_far > 0 and Speaker.ring.calls.size == so_far
+  expect tab.texts(css(".score, .primary")) == ["773 of 800 points", "Tune a new set"]
+  expect tab.bounding_box(css("header")).y == 0.0 and tab.stored(:local, "best-score") == "773"
+}
+
+test "a friend's link offers Tune your own if what was kept is damaged" {
+  tab = open_blank_tab()
+  tab.store(:session, key, "\{}")
+  tab.visit(friends_link)
+  expect tab.texts(css(".primary")) == ["Tune your own"]
 }
 
 test "a broken link says so, and shows the kept set" {
