@@ -85,6 +85,23 @@ fn commentary(example: Example, held: Int, words: Directions) -> (Text, Text) {
   }
 }
 
+data Tap { x: F64, y: F64, time: F64 }
+
+var opening_tap: Tap? = none
+
+pub fn open(click: PointerEvent) {
+  @opening_tap = Tap { x: click.client_x, y: click.client_y, time: click.time_stamp }
+  game.open_lesson()
+}
+
+// A button here may lie just where Show me how was, under the second half of a double tap.
+fn is_double_tap(click: PointerEvent) -> Bool {
+  @opening_tap is some(first)
+    and click.click_count > 0
+    and click.time_stamp - first.time < 500.0
+    and (click.client_x - first.x).hypot(click.client_y - first.y) < 24.0
+}
+
 pub view Lesson() {
   live (headline, detail) = commentary(@example, @poured_for, game.words)
   live other: Example = if @example == :third { :unison } else { :third }
@@ -97,9 +114,18 @@ pub view Lesson() {
     <Stage glass={@glass} reference={@reference} held_for={@held_for} is_eased={@is_eased}/>
     <div class="caption" role="status"><h2>{@headline}</h2><p>{@detail}</p></div>
     <div class="buttons">
-      <button class="primary grand" autofocus on.click={game.start()}>"Start tuning"</button>
+      <button
+        class="primary grand"
+        autofocus
+        on.click={if not is_double_tap(event) { game.start() }}
+      >
+        "Start tuning"
+      </button>
       <button class="grand lesser" on.click={@replays += 1}>"Again"</button>
-      <button class="grand lesser other" on.click={@example = @other}>
+      <button
+        class="grand lesser other"
+        on.click={if not is_double_tap(event) { @example = @other }}
+      >
         "Hear a {@other.name}"
       </button>
     </div>

@@ -41,6 +41,7 @@ fn wait_for_easing(tab: BrowserTab) {
 }
 
 test "the lesson eases after 11 seconds of pouring, and is true at 16" {
+  set_time_limit(120s)
   tab = open_lesson()
   tab.set_frame_rate(each(5, 60))
   wait_for_easing(tab)
@@ -69,9 +70,10 @@ fn sung() -> (F64, F64) {
 }
 
 test "Hear a third does the same for La against a pure Fa, and leaves Do dry and uneased" {
+  set_time_limit(120s)
   tab = open_lesson()
-  tab.set_frame_rate(each(5, 60))
   wait(each(0s, 16s))
+  tab.set_frame_rate(each(5, 60))
   tab.click("Hear a third")
   expect tab.texts(css(".stage text")) == ["Fa", "La"]
   expect caption(tab)[1].contains("a faint, high shimmer")

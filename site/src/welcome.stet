@@ -1,5 +1,6 @@
 // The first screen.
 import ./game
+import ./lesson
 import ./shelf { Shelf }
 
 pub view Welcome() {
@@ -14,7 +15,7 @@ pub view Welcome() {
     <Shelf/>
     <div class="buttons">
       <button class="primary grand" on.click={game.start()}>"Start tuning"</button>
-      <button class="grand lesser" on.click={game.open_lesson()}>"Show me how"</button>
+      <button class="grand lesser" on.click={lesson.open(event)}>"Show me how"</button>
     </div>
     <ol class="how">
       <li>
