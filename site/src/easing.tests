@@ -183,6 +183,29 @@ test "leaving or reloading ends an eased pour, and nothing adds a drop afterward
     == ["Sweet. 87 points", "Do is 3.4 cents sharp: the pour ended when you left the page."]
 }
 
+type Gap = Int where 0 <= it <= 3000
+
+test "an eased glass is the very one that a shorter plain hold makes" (gaps: [Gap; 4]) {
+  set_time_limit(120s)
+  tab = start_game()
+  tab.set_frame_rate(1)
+  tab.key_down("space")
+  var now = 0, fifths = 0
+  for turn, gap in gaps {
+    wait(Duration.from_ms(gap))
+    tab.press("e")
+    eased = if turn % 2 == 1 { max(0, now + gap - max(now, 400)) } else { 0 }
+    fifths += eased + 5 * (gap - eased)
+    now += gap
+  }
+
+  tab.key_up("space")
+  plain = start_game()
+  plain.set_frame_rate(1)
+  pour_for(plain, Duration.from_ms(fifths / 5))
+  expect plain.stored(:session, "place") is some(kept) and tab.stored(:session, "place") == kept
+}
+
 type Pointer = mouse | finger
 
 fn hold_with(tab: BrowserTab, pointer: Pointer) {

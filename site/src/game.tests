@@ -16,15 +16,20 @@ const steps: List<Step> = [
   :next_glass,
 ]
 
+// One of these follows each step, while there's a glass to pour.
+type Nudge = press_e | slide_to_ease | slide_to_pour | nothing
+
 // In milliseconds, and whole frames. Two of the first, or one of the second, still spill nothing.
 const pauses = [200, 400, 1000, 4000]
 
-// `holds` has how long each finished glass was poured for.
+// `holds` has how long a plain hold would have taken to pour each finished glass.
 data Model {
   is_tapping: Bool,
   down: List<Hand> = [],
   pouring: Hand? = none,
   held: Int = 0,
+  is_eased: Bool = false,
+  is_mouse_on_ease: Bool = false,
   holds: List<Int> = [],
   has_dry_glass: Bool = true,
   was_left: Bool = false,
@@ -38,6 +43,32 @@ fn Model.end_hold(edit self, by_leaving: Bool = false) {
   }
 
   @pouring = none
+  @is_eased = false
+}
+
+// Every pause is a whole number of fifths, so there's nothing to round.
+fn Model.wait(edit self, pause: Int) {
+  tipping = (400 - @held).clamp(0, pause)
+  @held += tipping + (pause - tipping) / if @is_eased { 5 } else { 1 }
+}
+
+fn nudge(tab: BrowserTab, edit model: Model, how: Nudge) {
+  match how {
+    :press_e => {
+      tab.press("e")
+      model.is_eased = model.pouring is not none and not model.is_eased
+    }
+    :slide_to_ease | :slide_to_pour if model.down.has(:mouse) and model.pouring is not none => {
+      is_to_ease = how == :slide_to_ease
+      tab.point_at(css(if is_to_ease { ".ease" } else { ".pour" }), 40.0, 20.0)
+      if model.pouring == :mouse and not model.is_tapping and model.is_mouse_on_ease != is_to_ease {
+        model.is_eased = is_to_ease
+      }
+
+      model.is_mouse_on_ease = is_to_ease
+    }
+    else => {}
+  }
 }
 
 fn take_step(tab: BrowserTab, edit model: Model, step: Step) {
@@ -48,6 +79,7 @@ fn take_step(tab: BrowserTab, edit model: Model, step: Step) {
       } else {
         tab.hover(css(".pour"))
         tab.pointer_down()
+        model.is_mouse_on_ease = false
       }
 
       model.down.push(hand)
@@ -83,18 +115,24 @@ fn take_step(tab: BrowserTab, edit model: Model, step: Step) {
 }
 
 // It needs Chromium, which is slow to start, so it plays a few whole games and not many short ones.
-test "each glass gets one pour, as long as its hold or the time between its taps" {
+test "each glass gets one pour, as long as its hold or the time between its taps, less easing" {
   set_time_limit(300s)
-  var rng = random.new(each(0..3))
+  seed = each(0..3)
+  var rng = random.new(seed), nudges = random.new(seed + 3)
   tab = start_game()
   tab.click("Ears only")
   var model = Model { is_tapping: each(false, true) }
   if model.is_tapping { tab.click("Tap to pour") }
   while model.holds.size < 8 {
     take_step(tab, edit model, steps[rng.below(steps.size)])
+    if model.has_dry_glass {
+      nudge(tab, edit model, Nudge.all[nudges.below(Nudge.all.size)])
+    }
+
     pause = pauses[rng.below(pauses.size)]
     wait(Duration.from_ms(pause))
-    model.held += pause
+    model.wait(pause)
+    expect tab.count(css(".ease[aria-pressed=true]")) == if model.is_eased { 1 } else { 0 }
     expect tab.count(css(".pour")) == if model.has_dry_glass { 1 } else { 0 }
     expect tab.count(css(".pour.held")) == if model.pouring is none { 0 } else { 1 }
     expect tab.texts(css(".progress b")).count(points => points != "·") == model.holds.size
