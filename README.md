@@ -7,6 +7,10 @@ Tune eight singing wineglasses by ear, each against the last, then hear a melody
     stet prove             # the proofs
     stet release           # writes the site to site/dist
 
+## A question for the owner
+
+- **Is it right that a very busy page can leave a little extra water?** If it draws a frame before it hears of an earlier switch, that frame's water stays, since none can be taken out. The level then waits for the eased pour to catch up, and only a pour that ends within that wait keeps the extra. Letting go has always had the same limit.
+
 ## How to play
 
 Turn your sound on. Two glasses sing together, and throb because they're out of tune. **Hold the button, or Space, to pour,** and let go when the throb slows to a stop. **Ease** the stream to creep up on the note. **Show me how** pours a spare glass for you first. A knot of light between the glasses goes still along with the throb, and **Ears only** hides it. With **Tap to pour** on, press once to start and again to stop.
@@ -49,6 +53,10 @@ After eight glasses, a tune plays on them, and a chart shows where the tuning dr
 - A glass's dry pitch is picked when its turn comes, to suit its real reference. With fixed glasses, earlier mistakes could put a true pour out of reach. A glass comes true after a random 5.5 to 14.5 seconds.
 - A pour is worth 100 points, less one for each quarter of a cent that it's off. Cents are shown cut to tenths, so the table's sums can look a tenth out.
 - The jug takes 0.4 seconds to tip. A shorter press spills nothing, and isn't the glass's pour.
+- A pour's presses are timed to the nearest millisecond, as they were before easing.
+- Only arriving on a button counts as a slide, so moving about on one doesn't undo E or a second finger. With Tap to pour nothing is holding the jug, so sliding eases nothing. Nor does E with Ctrl, Alt or Meta, which is left to the browser.
+- An eased stream is half as wide and has half the amplitude, since a fifth would seem gone. The jug's water has the glass's color too, and the finger rubs only the side of the rim that's away from the jug.
+- Show me how always opens at the unison. A set counts as kept from when its first dry glass is on the bench.
 - The browser keeps your best score, Ears only and Tap to pour.
 - If the browser suspends the sound, as a phone does for a call, any press brings it back. A tune goes on meanwhile, and the notes that it misses are skipped.
 - A link's code runs from `a` to `z`, and is refused if its end is lost. An older link without those letters still opens, but a cut in its last number can't be seen.
@@ -62,6 +70,8 @@ These hold of the game's model, where pitches are whole thousandths of a cent.
 | Rule | Where | Where the proof stops |
 |-|-|-|
 | More water always lowers the pitch, in every shape of glass. Holding longer always pours more, from when the jug has tipped until the glass is full. | glass.stet, jug.stet | How fast the pitch falls is only tested. |
+| Easing only slows the water. However it's switched, a pour never has more than a plain hold of the same length, and never loses any. Once the jug has tipped, every five milliseconds since the latest switch add some, until the glass is full. | pace.stet | It's only tested that the page pours by this count. |
+| Eased time after the tipping counts at a fifth, and only the total is rounded down. A switch neither adds to the count nor takes from it. A pour that's never eased counts in full. | pace.stet | It's only tested that each control switches once and at the right moment, and that every pour starts uneased. |
 | Water can't be taken out, and each glass gets exactly one pour. Every finished glass has water in it. No method of a set changes a finished glass, or swaps or drains the one under the jug, and that covers methods that are added later. | glass_set.stet | It's only tested that letting go or a second press ends the pour, and that the page keeps one set for a whole game and never puts another in its place. |
 | A set's `fill_to` is called only to follow the hold, or to make a set from a list of pours. | app.stet | How much a hold adds is only tested. A new way of adding water, written in glass_set.stet, would get past the proof. |
 | Each glass's reference is the real pitch of the one before, so its drift is the sum of all the slips so far. | glass_set.stet | That the two glasses sing at those pitches is only tested. |
@@ -71,7 +81,7 @@ These hold of the game's model, where pitches are whole thousandths of a cent.
 | A kept set reads back as the very same glasses, with the same dry one waiting. One that was being poured reads back finished, with all of its water. No kept text, however it's damaged, gives a set that breaks these rules, or makes the reader panic. | place.stet | It's only tested that the page keeps each change and reads it after a reload, and that damage is noticed. A text that's rewritten as another possible set, with a sum to match, opens as that set. |
 | No two glasses have the same shape, and eight true intervals arrive at the scale's pure pitches. | glass.stet, scale.stet | That the shapes are drawn differently, and that those pitches are the just ratios, are only tested. |
 
-No rule relies on a check at run time. The code for a glass, a set, a set's code and a kept set's text is proved not to panic. Some arithmetic and indexes elsewhere keep their guards.
+No rule relies on a check at run time. The code for easing, a glass, a set, a set's code and a kept set's text is proved not to panic. Some arithmetic and indexes elsewhere keep their guards.
 
 ### Tested, in the real sound
 
@@ -83,8 +93,10 @@ The scripts in test/ play the built page in Chromium, and measure the samples th
 | What's heard at the moment of letting go is what's scored, to a quarter of a cent. That's measured in the trickle, and leaves out the delay of a real device. | duets.mjs |
 | The throb can be heard. It's over half as deep as it could be, at the rate that the slip calls for, and it stands out from the water. | duets.mjs, throb.mjs |
 | The throb slows as each interval comes true, and is then still, without the two glasses canceling. | throb.mjs |
+| An eased glass falls at a fifth of the rate, with no jump at the switch, and its water is quieter but still there. A bare click switches Ease once, and a key or a slide that's heard late counts from when it was made. | easing.mjs |
+| In all eight glasses the stream has the water's color, and the finger never crosses it. This one looks, and doesn't listen. | stream.mjs |
 | Every note of all three tunes is within a cent of what its glass sang on the bench, and no tune clips. | tunes.mjs |
-| Leaving the window ends a pour where it is, and so does lifting the left mouse button while another is down. Mute works before the first sound, and a link that can't be copied is shown. | interruptions.mjs |
+| Leaving the window ends a pour where it is, eased or not, and so does lifting the left mouse button while another is down. Mute works before the first sound, and a link that can't be copied is shown. | interruptions.mjs |
 | With Tap to pour on, each press counts once, including a click that comes alone. Neither a slow tap nor a double one sets off the next button. Made-up events stand in for a screen reader. | tapping.mjs |
 | The page sounds in real time too, falls silent when it should, and comes back after the browser suspends its audio. | listen.mjs |
 | Any press brings suspended sound back, on every screen, and what was missed doesn't sound late. The script stands in for a phone's refusal to resume. | suspended.mjs |
@@ -94,8 +106,10 @@ All but the last three move the page's clock themselves, and have Chromium rende
 
 ### Tested, on the page
 
-- That the page feeds the model the right presses, by mouse, key and touch, and through interruptions. game.tests also plays whole games of random presses and reloads, in both ways of pouring.
-- That tapping and holding give the same glass for the same time.
+- That the page feeds the model the right presses, by mouse, key and touch, and through interruptions. game.tests also plays whole games of random presses, slides and reloads, in both ways of pouring.
+- That tapping and holding give the same glass for the same time, and that an eased pour gives the very glass of a shorter plain one.
+- Easing by key, mouse, second finger and slide, and that neither button moves when a pour starts.
+- Both of the lesson's examples, and Back to your set.
 - That a reload at each step of a game changes nothing that's shown or sung, and what happens when storage is damaged or full.
 - That Space and Enter press the bench's buttons as a click does, except where Space pours, and that a double tap sets nothing off on the next screen.
 - That the closing tune is played on your set, whole and in time.
@@ -106,7 +120,7 @@ All but the last three move the page's clock themselves, and have Chromium rende
 
 It's all in site/src.
 
-- **Rules:** scale, jug, glass, glass_set, tunes, set_code and place.
+- **Rules:** scale, jug, pace, glass, glass_set, tunes, set_code and place.
 - **State:** game and recital, cupboard, which picks each glass, and keeping, which saves the set in its tab.
 - **Sound:** speaker is the port, web_speaker provides it, and synth builds the sounds.
 - **Screens:** welcome, lesson, bench and finale, with top_bar, report, sharing and wording.
