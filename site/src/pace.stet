@@ -19,7 +19,7 @@ pub type Pace {
 
 // A pour that's never eased counts in full.
 pub fn Pace.new() -> Pace {
-  claim not result.is_eased
+  claim not result.is_eased and result.since == 400
   claim every now: Elapsed { result.plain_time(now) == now }
 
   Pace {}
