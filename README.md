@@ -9,7 +9,7 @@ Tune eight singing wineglasses by ear, each against the last, then hear a melody
 
 ## A question for the owner
 
-- **Is it right that a very busy page can leave a little extra water?** If it draws a frame before it hears of an earlier switch, that frame's water stays, since none can be taken out. The level then waits for the eased pour to catch up, and only a pour that ends within that wait keeps the extra. Letting go has always had the same limit.
+- **Is it right that a very busy page can leave a little extra water?** If it draws a frame before it hears of an earlier switch, that frame's water stays, since none can be taken out. The level then waits for the eased pour to catch up, and only a pour that ends within that wait keeps the extra. Letting go has always had the same limit, and easing shrinks it to a fifth. With every frame slowed to 150 ms, switches still counted exactly, but letting go that was heard late cost up to 1.3 cents.
 
 ## How to play
 
