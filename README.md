@@ -7,10 +7,6 @@ Tune eight singing wineglasses by ear, each against the last, then hear a melody
     stet prove             # the proofs
     stet release           # writes the site to site/dist
 
-## A question for the owner
-
-- **Is it right that a very busy page can leave a little extra water?** If it draws a frame before it hears of an earlier switch, that frame's water stays, since none can be taken out. The level then waits for the eased pour to catch up, and only a pour that ends within that wait keeps the extra. Letting go has always had the same limit, and easing shrinks it to a fifth. With every frame slowed to 150 ms, switches still counted exactly, but letting go that was heard late cost up to 1.3 cents.
-
 ## How to play
 
 Turn your sound on. Two glasses sing together, and throb because they're out of tune. **Hold the button, or Space, to pour,** and let go when the throb slows to a stop. **Ease** the stream to creep up on the note. **Show me how** pours a spare glass for you first. A knot of light between the glasses goes still along with the throb, and **Ears only** hides it. With **Tap to pour** on, press once to start and again to stop.
@@ -28,11 +24,21 @@ After eight glasses, a tune plays on them, and a chart shows where the tuning dr
 
 - A player can ease the stream and restore it as often as they like, for no points. Every pour starts uneased, and has no time limit.
 - A pour gives what a plain hold would, with eased time after the jug's 0.4 seconds of tipping counted at a fifth. That's rounded down to a millisecond once, on the total. A switch counts from when it's made, however slowly the screen draws.
+- Water that's been seen and heard stays, which is a limit on a very busy page. If it draws a frame before it hears of an earlier switch, the level waits for the eased pour to catch up, and a pour that ends within that wait keeps the extra. Letting go has the same limit, and easing shrinks it to a fifth. With every frame slowed to 150 ms, switches still counted exactly, but letting go that was heard late cost up to 1.3 cents.
 - A press on **Ease** switches it once, as it goes down, by mouse, second finger or bare click. So does **E**, in either case, but not its repeats. Both work with Tap to pour, and leave the focus on the pour button. Outside a pour, Ease is disabled.
 - A mouse or finger that's holding the jug eases by sliding onto Ease, and restores by sliding back onto the pour button. Sliding elsewhere, or hovering, changes nothing. Letting go anywhere ends the pour, and presses nothing else.
 - Eased, the jug tips back, the stream looks and sounds thinner, and the heading reads "Easing…". The stream has its glass's color, and the finger keeps clear of it. The advice never tells how near a glass is to true.
 - Nothing moves under the player's hand when a pour starts, and the controls fit a small phone, either way up.
 - Show me how eases after 11 seconds of pouring, and is true at 16. **Hear a third** does the same for La against a pure Fa, whose throb is a faint, high shimmer. **Again** repeats the example that's showing, and **Hear a unison** goes back.
+
+## Concert pitch
+
+- The maker's glass sings at 384 Hz. With **Concert pitch** on it sings at 264 Hz, so a true La is 440 Hz. The same pours earn the same points and show the same cents at either pitch, and there's one best score.
+- It's one switch, on the first screen and the last. It's off at first, and the browser remembers it.
+- The switch sets the pitch of the first screen's glasses, of Show me how, and of the next set that's started.
+- **A set keeps the pitch that it was started at,** since its tune has to use the pitches that were really made. The switch doesn't move it, whether it's pressed on the last screen or in another tab. Nor does a reload.
+- A link carries its set's pitch, and neither follows nor changes the friend's switch. Links and kept sets from before there was a switch are at 384 Hz.
+- Play a perfect set uses the pitch of the set that it's compared with.
 
 ## A set outlasts a reload
 
@@ -48,7 +54,7 @@ After eight glasses, a tune plays on them, and a chart shows where the tuning dr
 
 ## Choices that the brief left open
 
-- The glasses make a major scale in just intonation. They're tuned by octave, fifths, fourths and thirds, in the order Do, High Do, Fa, La, Mi, Ti, Sol, Re. The first is tuned to a maker's glass of 384 Hz.
+- The glasses make a major scale in just intonation. They're tuned by octave, fifths, fourths and thirds, in the order Do, High Do, Fa, La, Mi, Ti, Sol, Re. The first is tuned to the maker's glass.
 - The throb isn't an effect. Each glass sounds its note and the one harmonic that it shares with the other, and those two interfere.
 - A glass's dry pitch is picked when its turn comes, to suit its real reference. With fixed glasses, earlier mistakes could put a true pour out of reach. A glass comes true after a random 5.5 to 14.5 seconds.
 - A pour is worth 100 points, less one for each quarter of a cent that it's off. Cents are shown cut to tenths, so the table's sums can look a tenth out.
@@ -57,9 +63,9 @@ After eight glasses, a tune plays on them, and a chart shows where the tuning dr
 - Only arriving on a button counts as a slide, so moving about on one doesn't undo E or a second finger. With Tap to pour nothing is holding the jug, so sliding eases nothing. Nor does E with Ctrl, Alt or Meta, which is left to the browser.
 - An eased stream is half as wide and has half the amplitude, since a fifth would seem gone. The jug's water has the glass's color too, and the finger rubs only the side of the rim that's away from the jug.
 - Show me how always opens at the unison. A set counts as kept from when its first dry glass is on the bench.
-- The browser keeps your best score, Ears only and Tap to pour.
+- The browser keeps your best score, Ears only, Tap to pour and Concert pitch.
 - If the browser suspends the sound, as a phone does for a call, any press brings it back. A tune goes on meanwhile, and the notes that it misses are skipped.
-- A link's code runs from `a` to `z`, and is refused if its end is lost. An older link without those letters still opens, but a cut in its last number can't be seen.
+- A link's code runs from `a` to `z`, or from `c` at concert pitch, and is refused if its end is lost. An older link without those letters still opens, but a cut in its last number can't be seen.
 
 ## The rules, and how they're checked
 
