@@ -31,8 +31,9 @@ claim never uses GlassSet.fill_to except [game.pour_until, glass_set.poured]
 var is_in_view = Window.is_visible()
 
 live duet: Duet? = match game.screen {
-  :bench => game.glass.map(glass => speaker.duet(glass, game.held_for, game.is_eased))
-  :lesson => speaker.duet(lesson.glass, lesson.held_for, lesson.is_eased)
+  :bench =>
+    game.glass.map(glass => speaker.duet(glass, game.set.standard, game.held_for, game.is_eased))
+  :lesson => speaker.duet(lesson.glass, :house, lesson.held_for, lesson.is_eased)
   :welcome | :finale => none
 }
 

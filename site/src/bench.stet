@@ -28,6 +28,7 @@ pub view Bench() {
     <Stage
       glass={glass}
       reference={game.reference}
+      standard={game.set.standard}
       held_for={game.held_for}
       is_eased={game.is_eased}
     />

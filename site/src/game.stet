@@ -26,7 +26,7 @@ fn Hold.elapsed(self, now: F64) -> Elapsed {
 }
 
 pub var screen = Screen.welcome
-pub var own_set = GlassSet()
+pub var own_set = GlassSet(:house)
 var friends_set: GlassSet? = none
 var hold: Hold? = none
 
@@ -58,7 +58,7 @@ pub live words = if @is_tap_to_pour { wording.tapping } else { wording.holding }
 pub live set = @friends_set else @own_set
 pub live is_friends_set = @friends_set is not none
 
-pub live own_place: Place? = if @own_set == GlassSet() {
+pub live own_place: Place? = if @own_set.is_empty() {
   none
 } else {
   Place { set: @own_set, was_left: @was_left or @is_holding, is_on_last_screen: @screen == :finale }
@@ -75,7 +75,7 @@ pub live glass: Glass? = if @set.open is none { @set.finished.last() } else { @s
 pub live reference: Glass? = @set.finished.get(@turn - 1)
 
 pub fn start() {
-  @own_set = GlassSet()
+  @own_set = GlassSet(:house)
   @friends_set = none
   @screen = :bench
   move_on()
@@ -87,7 +87,7 @@ pub fn receive(sent: GlassSet) {
 }
 
 pub fn return_to(kept: Place?) {
-  @own_set = kept?.set else GlassSet()
+  @own_set = kept?.set else GlassSet(:house)
   @was_left = kept?.was_left else false
   @was_too_brief = false
   @is_unheard = @own_set.open is not none
@@ -111,7 +111,7 @@ pub fn hear() { @is_unheard = false }
 pub fn open_lesson() { @screen = :lesson }
 
 pub fn leave() {
-  @own_set = GlassSet()
+  @own_set = GlassSet(:house)
   @friends_set = none
   @screen = :welcome
 }

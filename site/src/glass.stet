@@ -2,7 +2,7 @@
 must not panic
 
 import ./jug { Water, brim }
-import ./scale { Note, Pitch, cent }
+import ./scale { Note, Pitch, Standard, cent }
 
 // Water matters more as it nears the rim, and matters most in a glass that isn't stiff.
 pub table Shape | label: Str       | stiffness: Int {
@@ -70,7 +70,9 @@ pub fn Glass.drift(self) -> Pitch { @pitch() - @note.pure_pitch }
 
 pub fn Glass.inherited_drift(self) -> Pitch { @target() - @note.pure_pitch }
 
-pub fn Glass.throb_rate(self) -> F64 { @note.interval.throb_rate(@reference, @pitch()) }
+pub fn Glass.throb_rate(self, standard: Standard) -> F64 {
+  @note.interval.throb_rate(@reference, @pitch(), standard)
+}
 
 pub const full_marks = 100
 

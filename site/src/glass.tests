@@ -14,7 +14,7 @@ test "a true pour against a flat reference gets full marks, and is just as flat"
   glass = tulip(70_000, reference: 1_170_000)
   expect glass.points() == 100
   expect glass.drift() == -30 * cent and glass.inherited_drift() == -30 * cent
-  expect glass.throb_rate().abs() < 0.001
+  expect glass.throb_rate(each(:house, :concert)).abs() < 0.001
 }
 
 test "a pour that undoes the drift is still scored against its reference" {

@@ -4,13 +4,17 @@ must not panic
 import json { Json }
 import ./glass { Glass, TrueTime }
 import ./jug { Water }
-import ./scale { Note, Pitch, glass_count, tuning_order }
+import ./scale { Note, Pitch, Standard, glass_count, tuning_order }
 
 // The first glass is tuned against the maker's glass, which is always true.
 pub const makers_pitch = 0
 
 // `open` is the glass under the jug, which hasn't finished its pour.
-pub type GlassSet { pub readonly finished: List<Glass> = [], pub readonly open: Glass? = none }
+pub type GlassSet {
+  pub readonly standard: Standard,
+  pub readonly finished: List<Glass> = [],
+  pub readonly open: Glass? = none,
+}
   claim @finished.size <= glass_count
   claim every turn in 0..@finished.size {
     @finished[turn].water > 0 and follows_on(@finished, turn, @finished[turn])
@@ -19,6 +23,7 @@ pub type GlassSet { pub readonly finished: List<Glass> = [], pub readonly open: 
     @finished.size < glass_count and follows_on(@finished, @finished.size, glass)
   }
   claim every method { undoes_nothing(old self, self) }
+  claim every method { @standard == old @standard }
 
 // Finished glasses stay as they are. The one under the jug is never swapped, and loses no water.
 spec fn undoes_nothing(before: GlassSet, after: GlassSet) -> Bool {
@@ -41,7 +46,9 @@ spec fn follows_on(finished: [Glass], turn: Int, glass: Glass) -> Bool {
     and (glass.reference + glass.note.interval.step - glass.note.pure_pitch).abs() <= turn * 250_000
 }
 
-pub fn GlassSet.new() -> GlassSet { GlassSet {} }
+pub fn GlassSet.new(standard: Standard) -> GlassSet { GlassSet { standard } }
+
+pub fn GlassSet.is_empty(self) -> Bool { @finished.is_empty() and @open is none }
 
 pub fn GlassSet.is_complete(self) -> Bool { @finished.size == glass_count }
 
@@ -129,8 +136,9 @@ pub fn GlassSet.pours(self) -> List<Pour> {
 }
 
 // Makes a set by the same steps as a player does. A last glass that has no water is left waiting.
-pub fn poured(pours: [Pour]) -> GlassSet {
+pub fn poured(pours: [Pour], standard: Standard) -> GlassSet {
   spec wet = if pours.last()?.water == 0 { pours.size - 1 } else { pours.size }
+  claim result.standard == standard
   claim if pours.size <= 8 and (every turn in 0..wet { pours[turn].water > 0 }) {
     result.open.map(pour_of) == pours.get(wet)
       and result.finished.size == wet
@@ -140,7 +148,7 @@ pub fn poured(pours: [Pour]) -> GlassSet {
       })
   }
 
-  var set = GlassSet()
+  var set = GlassSet(standard)
   for pour in pours {
     set.take_glass(pour.true_after)
     set.fill_to(pour.water)
@@ -151,12 +159,12 @@ pub fn poured(pours: [Pour]) -> GlassSet {
 }
 
 // A set in perfect tune, to compare with.
-pub fn flawless() -> GlassSet {
+pub fn flawless(standard: Standard) -> GlassSet {
   times: List<TrueTime> = [7000, 11_000, 8000, 10_000, 6500, 9000, 11_500, 7500]
-  poured(times.map(true_after => Pour { true_after, water: jug.water_after(true_after) }))
+  poured(times.map(true_after => Pour { true_after, water: jug.water_after(true_after) }), standard)
 }
 
-// Nothing but the pours goes into a set.
+// Nothing but the pours goes into a set's glasses.
 pub proof fn pours_decide_the_glasses(a: GlassSet, b: GlassSet, count: Int) {
   require 0 <= count <= a.finished.size and count <= b.finished.size
   require every turn in 0..count {
@@ -171,7 +179,7 @@ pub proof fn pours_decide_the_glasses(a: GlassSet, b: GlassSet, count: Int) {
 
 // A set's own pours make that set again, except that a glass with water in it is finished.
 pub proof fn pouring_again_gives_the_same_glasses(set: GlassSet) {
-  spec again = poured(set.pours())
+  spec again = poured(set.pours(), set.standard)
   claim again.pours() == set.pours()
   claim if set.open is some(glass) and glass.water > 0 {
     again.finished == set.finished + [glass] and again.open is none

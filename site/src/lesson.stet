@@ -13,7 +13,8 @@ table Example | note: Note | heading: Str                       | throb: Str {
   third       | :la        | "Listen for a faint, high shimmer" | "shimmer"
 }
 
-const pure_fa = glass_set.flawless().glass_for(:fa)
+// A glass is measured from the maker's, so this one serves at either pitch.
+const pure_fa = glass_set.flawless(:house).glass_for(:fa)
 
 const true_after = 12_000
 const pause_before = 3s
@@ -109,9 +110,15 @@ pub view Lesson() {
   <section class="screen fitted">
     <hgroup>
       <h1>{@example.heading}</h1>
-      <p class="rate">"{@glass.throb_rate().to_fixed(1)} throbs a second"</p>
+      <p class="rate">"{@glass.throb_rate(:house).to_fixed(1)} throbs a second"</p>
     </hgroup>
-    <Stage glass={@glass} reference={@reference} held_for={@held_for} is_eased={@is_eased}/>
+    <Stage
+      glass={@glass}
+      reference={@reference}
+      standard={:house}
+      held_for={@held_for}
+      is_eased={@is_eased}
+    />
     <div class="caption" role="status"><h2>{@headline}</h2><p>{@detail}</p></div>
     <div class="buttons">
       <button

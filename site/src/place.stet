@@ -33,7 +33,7 @@ pub fn read(text: Str) -> Place? {
   }
 
   Record { pours, sum, was_left, is_on_last_screen } = try json.try_decode<Record>(text)
-  set = glass_set.poured(pours)
+  set = glass_set.poured(pours, :house)
   if pours.is_empty() or set.pours() != pours or sum_of(pours) != sum { return none }
   if is_on_last_screen and not set.is_complete() { return none }
   Place { set, was_left, is_on_last_screen }

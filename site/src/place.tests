@@ -9,7 +9,7 @@ test "a set comes back as it was kept, with any pour ended" (
   water: Water,
   was_left: Bool,
 ) {
-  var set = glass_set.poured(pours)
+  var set = glass_set.poured(pours, :house)
   set.take_glass(true_after)
   set.fill_to(water)
   kept = Place { set, was_left, is_on_last_screen: set.is_complete() }
@@ -21,7 +21,7 @@ const wet = Pour { true_after: 8400, water: 72_500 }
 const dry = Pour { true_after: 9100, water: 0 }
 
 test "a text that's cut short, or has any one character lost or changed, is refused" {
-  text = write(on_bench(glass_set.poured([wet, wet, dry])))
+  text = write(on_bench(glass_set.poured([wet, wet, dry], :house)))
   expect read(text)?.set.open?.true_after == 9100
   for at in 0..text.size {
     expect read(text[..at]) is none

@@ -11,13 +11,13 @@ pub type Players = own_set | perfect_set
 pub var tune = Tune.joy
 pub var playing: Players? = none
 
-const perfect_set = glass_set.flawless()
-
 // The glasses on the shelf are always the ones that are heard.
-pub live set = if game.screen == :finale and @playing != :perfect_set {
-  game.set
+pub live set = if game.screen != :finale {
+  glass_set.flawless(:house)
+} else if @playing == :perfect_set {
+  glass_set.flawless(game.set.standard)
 } else {
-  perfect_set
+  game.set
 }
 
 pub fn play(players: Players) { @playing = players }

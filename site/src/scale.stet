@@ -7,8 +7,12 @@ pub type Pitch = Int
 pub const cent = 1000
 const octave = 1200 * cent
 
-// At this frequency, every note of the pure scale is a whole number of hertz.
-const makers_hertz = 384.0
+// What the maker's glass sings at. Either way, every note of the pure scale is a whole number of
+// hertz, and at concert pitch La is 440.
+pub table Standard | makers_hertz: F64 {
+  house            | 384.0
+  concert          | 264.0
+}
 
 // When an interval is true, one harmonic of the new glass meets one of its reference. The
 // throbbing is those two, slightly apart.
@@ -49,9 +53,12 @@ claim every turn in 1..glass_count {
     == tuning_order[turn - 1].pure_pitch + tuning_order[turn].interval.step
 }
 
-pub fn hertz(pitch: Pitch) -> F64 { makers_hertz * (F64(pitch) / F64(octave)).exp2() }
+pub fn hertz(pitch: Pitch, standard: Standard) -> F64 {
+  standard.makers_hertz * (F64(pitch) / F64(octave)).exp2()
+}
 
 // How many times a second two glasses throb. It's above zero while the new one is sharp.
-pub fn Interval.throb_rate(self, reference: Pitch, pitch: Pitch) -> F64 {
-  hertz(pitch) * F64(@own_harmonic) - hertz(reference) * F64(@reference_harmonic)
+pub fn Interval.throb_rate(self, reference: Pitch, pitch: Pitch, standard: Standard) -> F64 {
+  hertz(pitch, standard) * F64(@own_harmonic)
+    - hertz(reference, standard) * F64(@reference_harmonic)
 }

@@ -44,7 +44,7 @@ fn read_pours(code: Str) -> GlassSet? {
   for part in code.split('_') { pours.push(try read_pour(part)) }
   prove pours.size == parts.size
     and (every turn in 0..pours.size { read_pour(parts[turn]) == pours[turn] })
-  set = glass_set.poured(pours)
+  set = glass_set.poured(pours, :house)
   if pours.size != glass_count or not set.is_complete() { return none }
   set
 }

@@ -1,5 +1,5 @@
 test "a set reads back from its code" (pours: [Pour; 8]) {
-  set = glass_set.poured(pours)
+  set = glass_set.poured(pours, :house)
   if set.is_complete() { expect read(write(set)) == set } else { expect read(write(set)) is none }
 }
 

@@ -2,7 +2,7 @@
 import ./glass { Glass }
 import ./glass_set { GlassSet }
 import ./jug
-import ./scale { Note, hertz }
+import ./scale { Note, Standard, hertz }
 import ./tunes
 
 // A glass under a wet finger. `harmonic` is the one that meets the other glass's, and throbs.
@@ -23,11 +23,14 @@ pub port Speaker {
   is_blocked() -> Bool
 }
 
-pub fn duet(glass: Glass, held_for: Int, is_eased: Bool) -> Duet {
+pub fn duet(glass: Glass, standard: Standard, held_for: Int, is_eased: Bool) -> Duet {
   interval = glass.note.interval
   Duet {
-    reference: Voice { hertz: hertz(glass.reference), harmonic: interval.reference_harmonic },
-    own: Voice { hertz: hertz(glass.pitch()), harmonic: interval.own_harmonic },
+    reference: Voice {
+      hertz: hertz(glass.reference, standard),
+      harmonic: interval.reference_harmonic,
+    },
+    own: Voice { hertz: hertz(glass.pitch(), standard), harmonic: interval.own_harmonic },
     flow: jug.flow_after(held_for) * jug.thinning(is_eased),
   }
 }
@@ -36,12 +39,12 @@ pub fn duet(glass: Glass, held_for: Int, is_eased: Bool) -> Duet {
 pub fn ring_glass(set: GlassSet, note: Note, length: Duration, loudness: F64) {
   claim before Speaker.ring(frequency, _, _) {
     any glass in set.finished {
-      glass.note == note and identical(frequency, hertz(glass.pitch()))
+      glass.note == note and identical(frequency, hertz(glass.pitch(), set.standard))
     }
   }
 
   claim if set.finished.size == 8 { Speaker.ring.calls.size == 1 }
 
   pitch = tunes.pitch_on(set, note) else return
-  Speaker.ring(hertz(pitch), F64(length.ms()) / 1000.0, loudness)
+  Speaker.ring(hertz(pitch, set.standard), F64(length.ms()) / 1000.0, loudness)
 }

@@ -4,12 +4,13 @@ import ./glassware { Wineglass }
 import ./hands { Finger, Jug }
 import ./knot { Knot }
 import ./outline
+import ./scale { Standard }
 import ./top_bar
 import ./wording
 
 const makers_water = 55_000
 
-pub view Stage(glass: Glass, reference: Glass?, held_for: Int, is_eased: Bool) {
+pub view Stage(glass: Glass, reference: Glass?, standard: Standard, held_for: Int, is_eased: Bool) {
   live shape = glass.shape()
   live reference_shape: Shape? = reference?.shape()
   live own_outline = outline.of(@shape)
@@ -39,7 +40,7 @@ pub view Stage(glass: Glass, reference: Glass?, held_for: Int, is_eased: Bool) {
       </g>
       <g transform="translate(0 -128)">
         if not top_bar.is_ears_only {
-          <Knot interval={glass.note.interval} throb_rate={glass.throb_rate()}/>
+          <Knot interval={glass.note.interval} throb_rate={glass.throb_rate(standard)}/>
         }
       </g>
       <linearGradient id="table" x2="0" y2="1">

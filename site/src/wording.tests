@@ -14,7 +14,7 @@ expect [100, 94, 93, 84, 83, 60, 59, 20, 19, 0].map(points => "{verdict(points)}
 expect [5760, -5840, -99].map(signed) == ["+5.7", "−5.8", "0.0"]
 
 fn story_of(waters: [Water]) -> Text {
-  story(glass_set.poured(waters.map(water => Pour { true_after: 8400, water })).finished)
+  story(glass_set.poured(waters.map(water => Pour { true_after: 8400, water }), :house).finished)
 }
 
 test "the story tells the worst pour from the glass that's furthest out" {
@@ -33,7 +33,7 @@ test "the story has words for a late slip, and for none" {
 type NearlyTrue = Int where 69_955 <= it <= 70_045
 
 test "the story names a slip or a drift just when the table shows one" (waters: [NearlyTrue; 8]) {
-  glasses = glass_set.poured(waters.map(water => Pour { true_after: 8400, water })).finished
+  glasses = glass_set.poured(waters.map(water => Pour { true_after: 8400, water }), :house).finished
   shows_slip = glasses.any(glass => signed(glass.slip()) != "0.0")
   shows_drift = glasses.any(glass => signed(glass.drift()) != "0.0")
   told = story(glasses)
