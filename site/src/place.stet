@@ -3,26 +3,36 @@ must not panic
 
 import json { Json }
 import ./glass_set { GlassSet, Pour }
-import ./scale { glass_count }
+import ./scale { Standard, glass_count }
 
 // `was_left` says whether the latest pour was ended by leaving the page.
 pub data Place { set: GlassSet, was_left: Bool, is_on_last_screen: Bool }
 
 // It holds pours and not pitches, so even one that's made up goes through the game's rules. The sum
-// shows a number that has been damaged into another.
-data Record { pours: List<Pour>, sum: Int, was_left: Bool, is_on_last_screen: Bool }
+// shows a number that has been damaged into another, or a standard that has been lost. The house
+// standard is left out, as it was before there was a choice.
+data Record {
+  pours: List<Pour>,
+  sum: Int,
+  was_left: Bool,
+  is_on_last_screen: Bool,
+  standard: Standard? = none,
+}
+
 Record is Json { is_saved = true }
 
-fn sum_of(pours: [Pour]) -> Int {
+fn sum_of(pours: [Pour], standard: Standard) -> Int {
   require pours.size <= glass_count
 
-  pours.sum(pour => pour.true_after + pour.water)
+  pours.sum(pour => pour.true_after + pour.water) + Int(standard)
 }
 
 pub fn write(place: Place) -> Text {
   Place { set, was_left, is_on_last_screen } = place
   pours = set.pours()
-  json.encode(Record { pours, sum: sum_of(pours), was_left, is_on_last_screen })
+  standard = if set.standard == :house { none } else { some(set.standard) }
+  sum = sum_of(pours, set.standard)
+  json.encode(Record { pours, sum, was_left, is_on_last_screen, standard })
 }
 
 pub fn read(text: Str) -> Place? {
@@ -32,9 +42,9 @@ pub fn read(text: Str) -> Place? {
       and (place.set.finished.size == 8 or not place.is_on_last_screen)
   }
 
-  Record { pours, sum, was_left, is_on_last_screen } = try json.try_decode<Record>(text)
-  set = glass_set.poured(pours, :house)
-  if pours.is_empty() or set.pours() != pours or sum_of(pours) != sum { return none }
+  Record { pours, sum, was_left, is_on_last_screen, standard } = try json.try_decode<Record>(text)
+  set = glass_set.poured(pours, standard else :house)
+  if pours.is_empty() or set.pours() != pours or sum_of(pours, set.standard) != sum { return none }
   if is_on_last_screen and not set.is_complete() { return none }
   Place { set, was_left, is_on_last_screen }
 }

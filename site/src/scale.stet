@@ -1,4 +1,5 @@
 // The eight notes, the order in which they're tuned, and the pure intervals that link them.
+import json { Json }
 
 // A pitch is counted in thousandths of a cent above the maker's glass, and a hundred cents make a
 // semitone. Whole numbers let errors add up exactly.
@@ -13,6 +14,8 @@ pub table Standard | makers_hertz: F64 {
   house            | 384.0
   concert          | 264.0
 }
+
+pub Standard is Json
 
 // When an interval is true, one harmonic of the new glass meets one of its reference. The
 // throbbing is those two, slightly apart.
