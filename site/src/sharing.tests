@@ -24,6 +24,17 @@ test "a friend's set waits to be played, and sounds as it was poured" {
   expect tab.texts(css(".progress b")) == List.filled(8, "·")
 }
 
+test "a set at concert pitch sounds so for a friend, whose own set is still at 384 Hz" {
+  link = uneven_link.replace("=a", "=c")
+  tab = open_tab(link)
+  tab.click("Play Do")
+  expect Speaker.ring.calls[0].args.hertz.is_near(262.94, 0.01)
+  tab.click("Copy a link")
+  expect tab.copied() is some(copied) and copied.ends_with(link)
+  tab.click("Tune your own")
+  expect Speaker.sing.calls.last()?.args.duet?.reference.hertz == 384.0
+}
+
 test "slips that are too small to show aren't named, though they add up to a drift" {
   (water, story) = each(
     (
