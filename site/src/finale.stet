@@ -3,6 +3,7 @@ import icons { Icon }
 import ./game
 import ./glass { full_marks }
 import ./keeping
+import ./pitch_switch { PitchSwitch }
 import ./recital { Players }
 import ./report { Report }
 import ./scale { glass_count }
@@ -33,6 +34,7 @@ pub view Finale() {
         </button>
       }
       <ShareButton/>
+      <PitchSwitch hint="Puts La at 440 Hz in your next set."/>
     </div>
   </section>
 }

@@ -7,6 +7,7 @@ import ./glass_set { GlassSet }
 import ./jug
 import ./pace { Elapsed, Pace }
 import ./place { Place }
+import ./scale { Standard }
 import ./wording
 
 pub type Screen = welcome | lesson | bench | finale
@@ -54,6 +55,11 @@ pub live is_tap_to_pour = if @hold is some(hold) {
 
 pub live words = if @is_tap_to_pour { wording.tapping } else { wording.holding }
 
+live saved_concert_pitch = storage.slot("concert-pitch", false)
+
+// What the next set will be tuned to. A set that has been started has its own.
+pub live chosen_standard: Standard = if @saved_concert_pitch.value { :concert } else { :house }
+
 // The set that's on show. The player's own waits behind a friend's.
 pub live set = @friends_set else @own_set
 pub live is_friends_set = @friends_set is not none
@@ -75,7 +81,7 @@ pub live glass: Glass? = if @set.open is none { @set.finished.last() } else { @s
 pub live reference: Glass? = @set.finished.get(@turn - 1)
 
 pub fn start() {
-  @own_set = GlassSet(:house)
+  @own_set = GlassSet(@chosen_standard)
   @friends_set = none
   @screen = :bench
   move_on()
@@ -128,6 +134,8 @@ pub fn move_on() {
 }
 
 pub fn switch_tap_to_pour() { @saved_tap_to_pour.set(not @is_tap_to_pour) }
+
+pub fn set_concert_pitch(is_on: Bool) { @saved_concert_pitch.set(is_on) }
 
 pub fn press(grip: Grip, now: F64) {
   if @hold?.grip == :latch { return put_jug_down(now) }

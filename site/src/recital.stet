@@ -13,7 +13,7 @@ pub var playing: Players? = none
 
 // The glasses on the shelf are always the ones that are heard.
 pub live set = if game.screen != :finale {
-  glass_set.flawless(:house)
+  glass_set.flawless(game.chosen_standard)
 } else if @playing == :perfect_set {
   glass_set.flawless(game.set.standard)
 } else {

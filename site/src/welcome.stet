@@ -1,6 +1,7 @@
 // The first screen.
 import ./game
 import ./lesson
+import ./pitch_switch { PitchSwitch }
 import ./shelf { Shelf }
 
 pub view Welcome() {
@@ -16,6 +17,7 @@ pub view Welcome() {
     <div class="buttons">
       <button class="primary grand" on.click={game.start()}>"Start tuning"</button>
       <button class="grand lesser" on.click={lesson.open(event)}>"Show me how"</button>
+      <PitchSwitch hint="Puts La at 440 Hz."/>
     </div>
     <ol class="how">
       <li>
