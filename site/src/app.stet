@@ -33,7 +33,7 @@ var is_in_view = Window.is_visible()
 live duet: Duet? = match game.screen {
   :bench =>
     game.glass.map(glass => speaker.duet(glass, game.set.standard, game.held_for, game.is_eased))
-  :lesson => speaker.duet(lesson.glass, :house, lesson.held_for, lesson.is_eased)
+  :lesson => speaker.duet(lesson.glass, game.chosen_standard, lesson.held_for, lesson.is_eased)
   :welcome | :finale => none
 }
 

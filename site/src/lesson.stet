@@ -110,12 +110,12 @@ pub view Lesson() {
   <section class="screen fitted">
     <hgroup>
       <h1>{@example.heading}</h1>
-      <p class="rate">"{@glass.throb_rate(:house).to_fixed(1)} throbs a second"</p>
+      <p class="rate">"{@glass.throb_rate(game.chosen_standard).to_fixed(1)} throbs a second"</p>
     </hgroup>
     <Stage
       glass={@glass}
       reference={@reference}
-      standard={:house}
+      standard={game.chosen_standard}
       held_for={@held_for}
       is_eased={@is_eased}
     />

@@ -4,9 +4,10 @@ import ./speaker { Speaker }
 
 with test_tabs, Speaker = QuietSpeaker {}
 
-fn open_lesson() -> BrowserTab {
+fn open_lesson(is_concert: Bool = false) -> BrowserTab {
   tab = open_tab("/")
   tab.set_frame_rate(5)
+  if is_concert { tab.click("Concert pitch") }
   tab.click("Show me how")
   tab
 }
@@ -84,6 +85,21 @@ test "Hear a third does the same for La against a pure Fa, and leaves Do dry and
   tab.click("Start tuning")
   expect caption(tab)[0] == "Glass 1 of 8, the burgundy glass"
   expect tab.count(css(".own .water, .eased")) == 0
+}
+
+test "at concert pitch, both examples come down, with the same times and their real rates" {
+  set_time_limit(120s)
+  (is_third, rate, pitches) = each((false, "1.1", (264.0, 264.0)), (true, "8.8", (352.0, 440.0)))
+  tab = open_lesson(is_concert: true)
+  if is_third { tab.click("Hear a third") }
+  wait_for_easing(tab)
+  expect tab.texts(css(".rate")) == ["{rate} throbs a second"]
+  heard = if is_third { 4.0 * sung().1 - 5.0 * sung().0 } else { sung().1 - sung().0 }
+  expect heard.to_fixed(1) == rate
+  wait(5020ms)
+  expect tab.texts(css(".rate")) == ["0.0 throbs a second"] and sung() == pitches
+  tab.click("Start tuning")
+  expect caption(tab)[0] == "Glass 1 of 8, the burgundy glass" and sung().0 == 264.0
 }
 
 test "Again repeats the example that's showing, and the lesson always opens at the unison" {
