@@ -183,7 +183,7 @@ test "a double tap that changes the screen presses nothing on the next one" {
   }
 
   expect tab.texts(css("h1")) == [heading]
-  expect tab.count(css("header [aria-pressed=true], .place .singing")) == 0
+  expect tab.count(css("header [aria-pressed=true], .place .singing, .pitch :checked")) == 0
   if label == "Hear them play" {
     expect tab.texts(css(".programme [aria-pressed=true], .play"))
       == ["Joy to the World", "Stop", "Play a perfect set"]

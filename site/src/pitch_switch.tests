@@ -2,18 +2,32 @@ import test_tabs { BrowserTab, css, open_tab, role, wait }
 import ./cupboard { Cupboard }
 import ./player {
   KnownCupboard, QuietSpeaker, caption, pour_for, pour_set, reload, true_hold, uneven_link,
+  uneven_pours,
 }
 import ./speaker { Speaker }
 
 with test_tabs, Cupboard = KnownCupboard {}, Speaker = QuietSpeaker {}
 
 const concert_scale = [264.0, 297.0, 330.0, 352.0, 396.0, 440.0, 495.0, 528.0]
+const house_scale = [384.0, 432.0, 480.0, 512.0, 576.0, 640.0, 720.0, 768.0]
+
+fn pure_scale(is_concert: Bool) -> List<F64> {
+  if is_concert { concert_scale } else { house_scale }
+}
 
 fn start_tuning(is_concert: Bool) -> BrowserTab {
   tab = open_tab("/")
   tab.set_frame_rate(5)
   if tab.is_checked("Concert pitch") != is_concert { tab.click("Concert pitch") }
   tab.click("Start tuning")
+  tab
+}
+
+fn finish_set(is_concert: Bool, lateness: [Int]) -> BrowserTab {
+  tab = start_tuning(is_concert)
+  pour_set(tab, lateness)
+  tab.click("Hear them play")
+  wait(550ms)
   tab
 }
 
@@ -98,11 +112,16 @@ test "at concert pitch, easing counts just the same" {
   expect caption(tab) == ["It sings! 95 points", "Do is 1.3 cents flat."] and sung().1 == 263.79
 }
 
+// A dry Do throbs 34.6 times a second, or 23.8 at concert pitch. The calm is 10 / (10 + that).
+test "the knot shows the throb of the set's own pitch" {
+  (is_concert, calm) = each((false, "0.22"), (true, "0.29"))
+  tab = start_tuning(is_concert)
+  tab.store(:local, "concert-pitch", "{not is_concert}")
+  expect tab.attribute(css(".knot"), "style") is some(style) and style.contains(calm)
+}
+
 test "eight true pours at concert pitch put La at 440 Hz, in the tune too" {
-  tab = start_tuning(true)
-  pour_set(tab, List.filled(8, 0))
-  tab.click("Hear them play")
-  wait(550ms)
+  tab = finish_set(true, List.filled(8, 0))
   expect tab.texts(css(".score, .story"))
     == ["800 of 800 points", "It didn't. Every glass is dead true."]
   expect tab.is_checked("Concert pitch")
@@ -112,6 +131,67 @@ test "eight true pours at concert pitch put La at 440 Hz, in the tune too" {
   expect played_by(tab, "Play a perfect set") == concert_scale
   tab.click("Tune a new set")
   expect sung().0 == 264.0
+}
+
+test "the same pours show the same points and cents at either pitch, and share one best" {
+  set_time_limit(120s)
+  figures = css("h1, .score, .story, .drift, tbody tr")
+  concert = finish_set(true, uneven_pours).texts(figures)
+  expect finish_set(false, List.filled(8, -7400)).texts(css(".best")) == ["Your best is 657."]
+  expect concert.size == 19 and finish_set(false, uneven_pours).texts(figures) == concert
+}
+
+test "the last screen's switch is for the next set, and leaves this one as it was poured" {
+  set_time_limit(120s)
+  was_concert = each(false, true)
+  poured = pure_scale(was_concert)
+  tab = finish_set(was_concert, List.filled(8, 0))
+  tab.click("Copy a link")
+  link = tab.copied() else panic("no link was copied")
+  wait(2s)
+  tab.click("Concert pitch")
+  wait(4s)
+  expect rung_since(0).size > 8 and rung_since(0).all(hertz => poured.has(hertz))
+  tab.click("Copy a link")
+  expect tab.copied() == link
+  expect played_by(tab, "Play a perfect set") == poured
+  reload(tab)
+  expect played_by(tab, "Play this set") == poured
+  tab.click("Tune a new set")
+  expect sung().0 == pure_scale(not was_concert)[0]
+  tab.click("Start over")
+  expect tab.is_checked("Concert pitch") != was_concert
+}
+
+test "another tab's switch doesn't move a set that's being poured, even after a reload" {
+  was_concert = each(false, true)
+  (low, high) = (pure_scale(was_concert)[0], pure_scale(was_concert)[7])
+  tab = start_tuning(was_concert)
+  tab.key_down("space")
+  wait(4s)
+  tab.store(:local, "concert-pitch", "{not was_concert}")
+  wait(true_hold - 4s)
+  tab.key_up("space")
+  expect sung() == (low, low)
+  reload(tab)
+  tab.click("Next glass")
+  pour_for(tab, true_hold)
+  expect sung() == (low, high)
+  for label in ["Start over", "Put them away"] { tab.click(label) }
+  expect ring_keys(tab, [1]) == [pure_scale(not was_concert)[0]]
+}
+
+test "a friend's set has its own pitch, and changes neither the switch nor the kept set" {
+  is_concert = each(false, true)
+  tab = start_tuning(is_concert)
+  tab.hide()
+  tab.visit("/?set={if is_concert { "a" } else { "c" }}{List.filled(8, "8400-70000").join("_")}z")
+  tab.show()
+  expect played_by(tab, "Play this set") == pure_scale(not is_concert)
+  expect played_by(tab, "Play a perfect set") == pure_scale(not is_concert)
+  expect tab.is_checked("Concert pitch") == is_concert
+  tab.click("Back to your set")
+  expect sung().0 == pure_scale(is_concert)[0]
 }
 
 test "on both screens the switch is just under the buttons, and fits a small phone" {
