@@ -177,6 +177,19 @@ pub proof fn pours_decide_the_glasses(a: GlassSet, b: GlassSet, count: Int) {
   if count > 0 { pours_decide_the_glasses(a, b, count - 1) }
 }
 
+// The same pours earn the same points and have the same cents, whatever each set's standard is.
+pub proof fn the_standard_changes_no_result(a: GlassSet, b: GlassSet) {
+  require a.finished.map(pour_of) == b.finished.map(pour_of)
+  claim a.score() == b.score()
+  claim every turn in 0..a.finished.size {
+    a.finished[turn].points() == b.finished[turn].points()
+      and a.finished[turn].slip() == b.finished[turn].slip()
+      and a.finished[turn].drift() == b.finished[turn].drift()
+  }
+
+  pours_decide_the_glasses(a, b, a.finished.size)
+}
+
 // A set's own pours make that set again, except that a glass with water in it is finished.
 pub proof fn pouring_again_gives_the_same_glasses(set: GlassSet) {
   spec again = poured(set.pours(), set.standard)
