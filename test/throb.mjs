@@ -1,39 +1,5 @@
 #!/usr/bin/env node
-// Records a game of true pours. In each duet the throb has to be plain to hear over the water, slow
-// down all the way, and be still at the end.
-import assert from "node:assert/strict";
-import { learnTrueHolds, play } from "./support/player.mjs";
-import { record } from "./support/recorder.mjs";
-import { assertNear } from "./support/sound.mjs";
+import { checkThrobs } from "./support/throb_checks.mjs";
+import { housePitch } from "./support/player.mjs";
 
-// Where the two harmonics meet, when the glasses make the pure scale.
-const meetingHertz = [384, 768, 1536, 2560, 1920, 1440, 2880, 1728];
-
-let pours;
-const sound = await record(async tab => {
-  pours = await play(tab, await learnTrueHolds(tab), { listensBefore: 1 });
-});
-
-for (const [turn, { name, pressed, released, ended, slip }] of pours.entries()) {
-  assert.equal(slip, 0, `${name} wasn't poured true.`);
-
-  const start = released - 2.2;
-  const { depth, loudest, gaps } = sound.throb(meetingHertz[turn], start, released);
-  assert(depth > 0.5, `${name}'s throb has a depth of only ${depth}.`);
-  assert(loudest > 0.3 * sound.peak(start, released), `${name}'s throb is lost in the rest of the sound.`);
-
-  // By its phase, the lowest duet has two or three whole throbs here, and the highest one's last can
-  // be as short as 0.15 s.
-  assert(gaps.length >= 2 && gaps.at(-1) > 0.14, `${name} has no slow throb: ${gaps}`);
-
-  // The water's noise can move a swell by a fraction of a millisecond, which counts in a fast throb.
-  const jitter = gap => gap < 0.05 ? 0.001 : 0;
-  assert(gaps.slice(1).every((gap, i) => gap > gaps[i] - jitter(gap)), `${name}'s throb doesn't keep slowing: ${gaps}`);
-
-  // No glass comes near this frequency, so it's all water.
-  assert(sound.throb(1150, pressed + 0.5, pressed + 1.5).loudest > 0.005, `${name}'s water is silent.`);
-
-  const still = sound.throb(meetingHertz[turn], released + 0.5, ended - 0.1);
-  assertNear(still.depth, 0, 0.01, `The depth of ${name}'s throb when it's true`);
-  assert(still.quietest > 0.02, `${name} cancels its reference when it's true.`);
-}
+await checkThrobs(housePitch);

@@ -13,6 +13,9 @@ export const turns = [
   { name: "Re", ownHarmonic: 4, referenceHarmonic: 3 },
 ];
 
+export const housePitch = { isConcert: false, makersHertz: 384 };
+export const concertPitch = { isConcert: true, makersHertz: 264 };
+
 // How far the caption says that the pour is out, in cents. It's cut to tenths, so this is the
 // middle of that tenth.
 async function shownSlip(tab) {
@@ -23,8 +26,9 @@ async function shownSlip(tab) {
 }
 
 // Pours each glass for its time, and goes on to the closing tune. Gives when each thing happened.
-export async function play(tab, holds, { listensBefore = 2, listensAfter = 3 } = {}) {
+export async function play(tab, holds, { listensBefore = 2, listensAfter = 3, isConcert = false } = {}) {
   await tab.visit();
+  if (isConcert) await tab.run(() => document.querySelector("[role=switch]").click());
   await tab.click("Start tuning");
   const pours = [];
   for (const [turn, hold] of holds.entries()) {
