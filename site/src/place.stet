@@ -67,6 +67,7 @@ pub proof fn a_reload_ends_the_pour(place: Place) {
     and read(write(place)) is some(back)
     and back.set.finished == place.set.finished + [glass]
     and back.set.open is none
+    and back.set.standard == place.set.standard
 
   glass_set.pouring_again_gives_the_same_glasses(place.set)
 }
