@@ -9,7 +9,7 @@ Tune eight singing wineglasses by ear, each against the last, then hear a melody
 
 ## How to play
 
-Turn your sound on. Two glasses sing together, and throb because they're out of tune. **Hold the button, or Space, to pour,** and let go when the throb slows to a stop. **Ease** the stream to creep up on the note. **Show me how** pours a spare glass for you first. A knot of light between the glasses goes still along with the throb, and **Ears only** hides it. With **Tap to pour** on, press once to start and again to stop.
+Turn your sound on. Two glasses sing together, and throb because they're out of tune. **Hold the button, or Space, to pour,** and let go when the throb slows to a stop. **Ease** the stream to creep up on the note. **Show me how** pours a spare glass for you first. A knot of light between the glasses goes still along with the throb, and **Ears only** hides it. With **Tap to pour** on, press once to start and again to stop. Turn on **Concert pitch** to make a set that you can check against a tuning fork.
 
 After eight glasses, a tune plays on them, and a chart shows where the tuning drifted. You can play the glasses by clicking or with the keys 1 to 8, choose another tune, hear a perfect set for comparison, or copy a link that lets a friend play yours.
 
@@ -63,6 +63,8 @@ After eight glasses, a tune plays on them, and a chart shows where the tuning dr
 - Only arriving on a button counts as a slide, so moving about on one doesn't undo E or a second finger. With Tap to pour nothing is holding the jug, so sliding eases nothing. Nor does E with Ctrl, Alt or Meta, which is left to the browser.
 - An eased stream is half as wide and has half the amplitude, since a fifth would seem gone. The jug's water has the glass's color too, and the finger rubs only the side of the rim that's away from the jug.
 - Show me how always opens at the unison. A set counts as kept from when its first dry glass is on the bench.
+- Concert pitch sits under each screen's buttons, so that it pushes none of them down. A friend's set shows it too. Enter works it, as well as Space.
+- At concert pitch the glasses come down whole, so a given slip throbs about two thirds as fast. The unison throbs at 264 Hz itself, where a phone's own speaker may be faint.
 - The browser keeps your best score, Ears only, Tap to pour and Concert pitch.
 - If the browser suspends the sound, as a phone does for a call, any press brings it back. A tune goes on meanwhile, and the notes that it misses are skipped.
 - A link's code runs from `a` to `z`, or from `c` at concert pitch, and is refused if its end is lost. An older link without those letters still opens, but a cut in its last number can't be seen.
@@ -82,9 +84,10 @@ These hold of the game's model, where pitches are whole thousandths of a cent.
 | A set's `fill_to` is called only to follow the hold, or to make a set from a list of pours. | app.stet | How much a hold adds is only tested. A new way of adding water, written in glass_set.stet, would get past the proof. |
 | Each glass's reference is the real pitch of the one before, so its drift is the sum of all the slips so far. | glass_set.stet | That the two glasses sing at those pitches is only tested. |
 | A pour is scored against that reference, and a set scores what its pours would have with no drift to inherit. Stopping nearer to true, on the same side, never earns less, and some length of hold always earns all 100. | glass.stet, glass_set.stet | What the page shows of the score is only tested. |
-| Each note of a tune, or of a glass that's touched, is asked of the speaker at the pitch that was poured for it. A full set has a glass for every note. | tunes.stet, speaker.stet, app.stet | Which set is played, turning a pitch into hertz, and the synthesizer are only tested. |
-| A finished set's code reads back as the very same glasses, and is refused if it's cut short anywhere. No code, however it's made up, gives a set that breaks these rules, or makes the reader panic. | set_code.stet | Putting the code in a link and taking it out are only tested. |
-| A kept set reads back as the very same glasses, with the same dry one waiting. One that was being poured reads back finished, with all of its water. No kept text, however it's damaged, gives a set that breaks these rules, or makes the reader panic. | place.stet | It's only tested that the page keeps each change and reads it after a reload, and that damage is noticed. A text that's rewritten as another possible set, with a sum to match, opens as that set. |
+| The same pours earn the same points, and have the same slips and drifts, at either pitch. No method of a set changes which maker's glass it has. | glass_set.stet | It's only tested that a new set follows the switch, and that the maker's glass sings at 384 or 264 Hz. |
+| Each note of a tune, or of a glass that's touched, is asked of the speaker at the pitch that was poured for it, from its own set's maker's glass. A full set has a glass for every note. | tunes.stet, speaker.stet, app.stet | Which set is played, turning a pitch into hertz, and the synthesizer are only tested. |
+| A finished set's code reads back as the very same glasses at the same pitch, and is refused if it's cut short anywhere. No code, however it's made up, gives a set that breaks these rules, or makes the reader panic. | set_code.stet | Putting the code in a link and taking it out are only tested. |
+| A kept set reads back as the very same glasses at the same pitch, with the same dry one waiting. One that was being poured reads back finished, at its pitch and with all of its water. No kept text, however it's damaged, gives a set that breaks these rules, or makes the reader panic. | place.stet | It's only tested that the page keeps each change and reads it after a reload, and that damage is noticed. A text that's rewritten as another possible set, with a sum to match, opens as that set. |
 | No two glasses have the same shape, and eight true intervals arrive at the scale's pure pitches. | glass.stet, scale.stet | That the shapes are drawn differently, and that those pitches are the just ratios, are only tested. |
 
 No rule relies on a check at run time. The code for easing, a glass, a set, a set's code and a kept set's text is proved not to panic. Some arithmetic and indexes elsewhere keep their guards.
@@ -108,6 +111,8 @@ The scripts in test/ play the built page in Chromium, and measure the samples th
 | Any press brings suspended sound back, on every screen, and what was missed doesn't sound late. The script stands in for a phone's refusal to resume. | suspended.mjs |
 | After a reload, the press that Chromium needs pours nothing, and both glasses then sing. A reload ends a pour, and going Back to an older page gives no glass a second one. | reload.mjs |
 
+duets_concert.mjs and throb_concert.mjs make the checks of duets.mjs and throb.mjs at concert pitch. The other scripts play only at 384 Hz.
+
 All but the last three move the page's clock themselves, and have Chromium render the sound in step, so a busy machine doesn't change what they measure. Each plays one fixed draw of glasses. Nobody has yet judged the sound by ear.
 
 ### Tested, on the page
@@ -116,6 +121,7 @@ All but the last three move the page's clock themselves, and have Chromium rende
 - That tapping and holding give the same glass for the same time, and that an eased pour gives the very glass of a shorter plain one.
 - Easing by key, mouse, second finger and slide, and that neither button moves when a pour starts.
 - Both of the lesson's examples, and Back to your set.
+- The Concert pitch switch, and the first screen, the lesson, the knot and the perfect set at either pitch. That neither the switch, another tab nor a friend's link moves a set's pitch.
 - That a reload at each step of a game changes nothing that's shown or sung, and what happens when storage is damaged or full.
 - That Space and Enter press the bench's buttons as a click does, except where Space pours, and that a double tap sets nothing off on the next screen.
 - That the closing tune is played on your set, whole and in time.
@@ -129,7 +135,7 @@ It's all in site/src.
 - **Rules:** scale, jug, pace, glass, glass_set, tunes, set_code and place.
 - **State:** game and recital, cupboard, which picks each glass, and keeping, which saves the set in its tab.
 - **Sound:** speaker is the port, web_speaker provides it, and synth builds the sounds.
-- **Screens:** welcome, lesson, bench and finale, with top_bar, report, sharing and wording.
+- **Screens:** welcome, lesson, bench and finale, with top_bar, pitch_switch, report, sharing and wording.
 - **Drawings:** outline, glassware, shelf, stage, hands, knot and drift_chart.
 
 It uses Stet's look, icons, dialog, toasts and data_table. It leaves out widgets/shortcuts, which runs a command when a key goes down, since a pour also needs to know when the key comes up.
