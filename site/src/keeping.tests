@@ -28,6 +28,7 @@ fn expect_no_change_on_reload(tab: BrowserTab) {
 }
 
 test "a reload between any two steps of a game changes nothing that's seen or heard" {
+  set_time_limit(120s)
   tab = start_game()
   for turn in 0..8 {
     expect_no_change_on_reload(tab)
