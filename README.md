@@ -73,24 +73,27 @@ After eight glasses, a tune plays on them, and a chart shows where the tuning dr
 
 ### Proved
 
-These hold of the game's model, where pitches are whole thousandths of a cent.
+The proofs are about the game's own numbers: time, water, pitch and points. **What joins those numbers to the player is only tested:** that each press counts once and at the right moment, that the page pours by the time that it counts, what it shows, and the sound itself, including turning a pitch into hertz.
 
-| Rule | Where | Where the proof stops |
+A glass's *slip* is how far its own pour missed. Its *drift* is how far it ended up from the pure scale.
+
+| What's proved | Where | What's only tested, or left out |
 |-|-|-|
-| More water always lowers the pitch, in every shape of glass. Holding longer always pours more, from when the jug has tipped until the glass is full. | glass.stet, jug.stet | How fast the pitch falls is only tested. |
-| Easing only slows the water. However it's switched, a pour never has more than a plain hold of the same length, and never loses any. Once the jug has tipped, every five milliseconds since the latest switch add some, until the glass is full. | pace.stet | It's only tested that the page pours by this count. |
-| Eased time after the tipping counts at a fifth, and only the total is rounded down. A switch neither adds to the count nor takes from it. A pour that's never eased counts in full. | pace.stet | It's only tested that each control switches once and at the right moment, and that every pour starts uneased. |
-| Water can't be taken out, and each glass gets exactly one pour. Every finished glass has water in it. No method of a set changes a finished glass, or swaps or drains the one under the jug, and that covers methods that are added later. | glass_set.stet | It's only tested that letting go or a second press ends the pour, and that the page keeps one set for a whole game and never puts another in its place. |
-| A set's `fill_to` is called only to follow the hold, or to make a set from a list of pours. | app.stet | How much a hold adds is only tested. A new way of adding water, written in glass_set.stet, would get past the proof. |
-| Each glass's reference is the real pitch of the one before, so its drift is the sum of all the slips so far. | glass_set.stet | That the two glasses sing at those pitches is only tested. |
-| A pour is scored against that reference, and a set scores what its pours would have with no drift to inherit. Stopping nearer to true, on the same side, never earns less, and some length of hold always earns all 100. | glass.stet, glass_set.stet | What the page shows of the score is only tested. |
-| The same pours earn the same points, and have the same slips and drifts, at either pitch. No method of a set changes which maker's glass it has. | glass_set.stet | It's only tested that a new set follows the switch, and that the maker's glass sings at 384 or 264 Hz. |
-| Each note of a tune, or of a glass that's touched, is asked of the speaker at the pitch that was poured for it, from its own set's maker's glass. A full set has a glass for every note. | tunes.stet, speaker.stet, app.stet | Which set is played, turning a pitch into hertz, and the synthesizer are only tested. |
-| A finished set's code reads back as the very same glasses at the same pitch, and is refused if it's cut short anywhere. No code, however it's made up, gives a set that breaks these rules, or makes the reader panic. | set_code.stet | Putting the code in a link and taking it out are only tested. |
-| A kept set reads back as the very same glasses at the same pitch, with the same dry one waiting. One that was being poured reads back finished, at its pitch and with all of its water. No kept text, however it's damaged, gives a set that breaks these rules, or makes the reader panic. | place.stet | It's only tested that the page keeps each change and reads it after a reload, and that damage is noticed. A text that's rewritten as another possible set, with a sum to match, opens as that set. |
-| No two glasses have the same shape, and eight true intervals arrive at the scale's pure pitches. | glass.stet, scale.stet | That the shapes are drawn differently, and that those pitches are the just ratios, are only tested. |
+| More water always lowers the pitch, in every shape of glass. A longer plain hold always pours more, from when the jug has tipped until the glass is full. | glass.stet, jug.stet | How fast the pitch falls. |
+| Easing only slows the water. An eased pour never has more than a plain hold of the same length, and never loses any. Nor does easing stop the water before the glass is full. | pace.stet | That every pour starts uneased. |
+| Once the jug has tipped, eased time counts at a fifth and other time counts in full. Switching gains and loses nothing, and only the total is rounded down. | pace.stet | |
+| Water can't be taken out, and each glass gets exactly one pour. Within a set, the glass under the jug is never drained or swapped, and a finished glass has water in it and never changes. | glass_set.stet | That letting go or a second press ends the pour, and that the page keeps to one set for a whole game. A copied tab has its own copy of the set, and so its own pour. |
+| The page adds water in only two places: where it follows a pour, and where it makes a set from a list of pours, as for a link or a reload. | app.stet | A new way of adding water, written in glass_set.stet, would get past this proof. |
+| Each glass's reference is the real pitch of the one before, so its drift is the sum of all the slips so far. | glass_set.stet | |
+| A pour is scored against its own reference, so no earlier mistake is charged again. Stopping nearer to true, on the same side, never earns less, and some length of hold always earns all 100. | glass.stet, glass_set.stet | |
+| The same water in the same glasses gives the same points, slips and drifts, with Concert pitch on or off. A set never changes which maker's glass it has. | glass_set.stet | That a new set follows the switch, and that the maker's glass sings at 384 or 264 Hz. |
+| To play a note on a set, in a tune or by touch, the page asks for the pitch that was poured for that note, measured from that set's maker's glass. A finished set has a glass for every note. | tunes.stet, speaker.stet, app.stet | That the closing tune is played on your set, and that a tune or a key picks the right notes. |
+| The code in a link reads back as the very same glasses at the same pitch, and is refused if it has lost its end. | set_code.stet | Putting the code in the link and taking it out, and that older links open. A link that's changed in the middle can open as another set, and so can an older one that's cut short. |
+| A set that's kept for a reload reads back as the very same glasses at the same pitch, with the same dry one waiting. A glass that was being poured comes back finished, with all of its water. | place.stet | That the page keeps each change and reads it after a reload, and that damage is noticed. |
+| No link or kept set, however it's damaged or made up, crashes the code that reads it, or gives a set that breaks these rules. | set_code.stet, place.stet | One that's made up with care still opens, so it doesn't show that anyone poured it. |
+| No two glasses have the same shape, and eight true intervals arrive at the scale's pure pitches. | glass.stet, scale.stet | That the shapes are drawn differently, and that those pitches are the just ratios. |
 
-No rule relies on a check at run time. The code for easing, a glass, a set, a set's code and a kept set's text is proved not to panic. Some arithmetic and indexes elsewhere keep their guards.
+None of these relies on a check at run time. The code for easing, a glass and a set is also proved never to crash. The screens and the sound aren't.
 
 ### Tested, in the real sound
 
