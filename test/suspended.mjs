@@ -4,6 +4,7 @@
 import assert from "node:assert/strict";
 import { setTimeout as sleep } from "node:timers/promises";
 import { until, withTab } from "./support/chromium.mjs";
+import { finger, middleOf } from "./support/hands.mjs";
 
 // This runs in the page. After `takeCall`, the sound can't be resumed until the next press. A
 // browser either rejects a request to resume it, or leaves that waiting.
@@ -64,6 +65,26 @@ async function aTapWakesTheBench(tab) {
   await takeCall(tab);
   await tab.press("Enter");
   await until(() => isSounding(tab), "The bench stays silent after a tap on the jug.");
+  assert.deepEqual(await tab.texts(".own .water"), []);
+}
+
+const untilOffered = (tab, words) => until(
+  async () => (await tab.texts(".controls button"))[0].startsWith(words),
+  `The bench doesn't offer "${words}".`,
+);
+
+// The sound can't come back until the finger lifts.
+async function aHeldFingerPoursNothingInSilence(tab, refusal) {
+  await tab.visit();
+  await tab.click("Start tuning");
+  await takeCall(tab, refusal);
+  await untilOffered(tab, "Hear the glasses");
+  const point = await middleOf(tab, ".controls button");
+  await finger(tab, "touchStart", point);
+  await sleep(3000);
+  await finger(tab, "touchEnd", point);
+  await untilOffered(tab, "Hold to pour");
+  assert(await peak(tab) > 0.05, `When the browser ${refusal}, the glasses don't sing again.`);
   assert.deepEqual(await tab.texts(".own .water"), []);
 }
 
@@ -135,5 +156,8 @@ await withTab(async tab => {
   await anyPressWakesAnyScreen(tab);
   await aTapWakesTheBench(tab);
   await comingBackWakesTheBench(tab);
-  for (const refusal of ["waits", "rejects"]) await missedSoundsStayMissed(tab, refusal);
+  for (const refusal of ["waits", "rejects"]) {
+    await aHeldFingerPoursNothingInSilence(tab, refusal);
+    await missedSoundsStayMissed(tab, refusal);
+  }
 });
