@@ -63,7 +63,7 @@ pub const uneven_link = "/?set=a8400-72500_8400-70000_8400-68000_8400-70000"
 pub fn caption(tab: BrowserTab) -> List<Text> { tab.texts(css(".caption > *")) }
 
 // A test reads what was sounded from the port's calls.
-pub data QuietSpeaker { needs_press: Bool = false }
+pub shared data QuietSpeaker { needs_press: Bool = false }
 
 pub QuietSpeaker is Speaker {
   fn sing(self, _duet: Duet?) {}
