@@ -20,6 +20,12 @@ After eight glasses, a tune plays on them, and a chart shows where the tuning dr
 - The score measures the glass as it really is, and makes no allowance for late sound. The first screen warns that wireless headphones can lag.
 - A score counts toward your best as soon as the eighth pour ends. Neither a set of 0 points nor a friend's is ever a best.
 
+## When the sound stops
+
+- When the browser stops the sound, as a phone does for a call, a dry glass waits behind **Hear the glasses**. That press pours nothing, however it's made, and with Tap to pour too.
+- The pour button returns as soon as the sound does. It also returns on that press, so a device with no sound can play, at one more press for each glass.
+- While the sound works there's no extra press, and Mute doesn't count as stopped sound. Sound that hasn't started after half a second does. A pour that's already running goes on.
+
 ## Easing
 
 - A player can ease the stream and restore it as often as they like, for no points. Every pour starts uneased, and has no time limit.

@@ -4,7 +4,7 @@
 import assert from "node:assert/strict";
 import { setTimeout as sleep } from "node:timers/promises";
 import { until, withTab } from "./support/chromium.mjs";
-import { finger, middleOf } from "./support/hands.mjs";
+import { click, finger, key, middleOf, tap } from "./support/hands.mjs";
 
 // This runs in the page. After `takeCall`, the sound can't be resumed until the next press. A
 // browser either rejects a request to resume it, or leaves that waiting.
@@ -73,19 +73,58 @@ const untilOffered = (tab, words) => until(
   `The bench doesn't offer "${words}".`,
 );
 
+async function holdFinger(tab) {
+  const point = await middleOf(tab, ".controls button");
+  await finger(tab, "touchStart", point);
+  await sleep(3000);
+  await finger(tab, "touchEnd", point);
+}
+
 // The sound can't come back until the finger lifts.
 async function aHeldFingerPoursNothingInSilence(tab, refusal) {
   await tab.visit();
   await tab.click("Start tuning");
   await takeCall(tab, refusal);
   await untilOffered(tab, "Hear the glasses");
-  const point = await middleOf(tab, ".controls button");
-  await finger(tab, "touchStart", point);
-  await sleep(3000);
-  await finger(tab, "touchEnd", point);
+  await holdFinger(tab);
   await untilOffered(tab, "Hold to pour");
   assert(await peak(tab) > 0.05, `When the browser ${refusal}, the glasses don't sing again.`);
   assert.deepEqual(await tab.texts(".own .water"), []);
+}
+
+async function hearingStartsNoTappedPour(tab) {
+  await tab.visit();
+  await tab.click("Tap to pour");
+  await tab.click("Start tuning");
+  const strike = (name, code) => async () => {
+    for (const type of ["keyDown", "keyUp"]) await key(tab, type, name, code);
+  };
+  const point = await middleOf(tab, ".controls button");
+  for (const press of [() => tap(tab, point), () => click(tab, point), strike(" ", "Space"), strike("Enter", "Enter")]) {
+    await takeCall(tab);
+    await untilOffered(tab, "Hear the glasses");
+    await press();
+    assert(await peak(tab) > 0.05, "The glasses don't sing again.");
+    await untilOffered(tab, "Start pouring");
+  }
+
+  await tab.click("Mute");
+  await until(async () => await peak(tab) < 0.001, "Mute leaves some sound.");
+  await untilOffered(tab, "Start pouring");
+  assert.deepEqual(await tab.texts(".own .water"), []);
+  await tab.click("Tap to pour");
+}
+
+// The call began before the page had made any sound.
+async function soundThatNeverStartsIsWaitedFor(tab) {
+  await tab.visit();
+  await tab.run(() => {
+    window.AudioContext = function () { return Object.assign(new OfflineAudioContext(1, 1, 48_000), { resume: async () => {} }); };
+  });
+  await tab.click("Start tuning");
+  await untilOffered(tab, "Hear the glasses");
+  await holdFinger(tab);
+  await untilOffered(tab, "Hold to pour");
 }
 
 // None of these lands on a control, or asks for a sound.
@@ -156,6 +195,8 @@ await withTab(async tab => {
   await anyPressWakesAnyScreen(tab);
   await aTapWakesTheBench(tab);
   await comingBackWakesTheBench(tab);
+  await hearingStartsNoTappedPour(tab);
+  await soundThatNeverStartsIsWaitedFor(tab);
   for (const refusal of ["waits", "rejects"]) {
     await aHeldFingerPoursNothingInSilence(tab, refusal);
     await missedSoundsStayMissed(tab, refusal);

@@ -45,13 +45,6 @@ task keep_singing {
   Speaker.sing(@duet)
 }
 
-task notice_sound {
-  run while game.is_unheard and game.screen == :bench
-
-  while Speaker.is_blocked() { await sleep(50ms) }
-  game.hear()
-}
-
 task keep_volume {
   restart on @is_muted
 

@@ -30,7 +30,7 @@ hgroup { width: 100% }
 .controls { display: grid; grid-template-columns: minmax(0, 1fr) max(5.5rem, 28%); gap: 0.6rem; width: min(24rem, 100%) }
 .controls button.grand { min-width: 0; padding-inline: 0.5rem; scale: none; transform: none }
 
-.pour, .ease { touch-action: none; -webkit-touch-callout: none; transition: box-shadow 0.4s }
+.listen, .pour, .ease { touch-action: none; -webkit-touch-callout: none; transition: box-shadow 0.4s }
 .pour.held { box-shadow: 0 0 2.5rem rgb(240 198 116 / 0.5) }
 .ease { border: 1px solid var(--dim) }
 .ease[aria-pressed=true] { background: var(--ivory); color: var(--night); box-shadow: 0 0 2.5rem rgb(244 238 224 / 0.4) }

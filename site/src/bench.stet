@@ -92,8 +92,16 @@ view Outcome(glass: Glass) {
   <p>{wording.outcome(glass, game.was_left, game.words)}</p>
 }
 
+// A phone may send no click for a long touch. Enter's own click could come after the sound, and so
+// land on the pour button.
 view ListenButton() {
-  <button class="grand" autofocus on.click={game.hear()}>
+  <button
+    class="grand listen"
+    autofocus
+    on.click={game.hear()}
+    on.touchend={game.hear()}
+    on.keydown.enter.prevent={if not event.repeat { game.hear() }}
+  >
     <Icon name={icons.volume_2}/>
     "Hear the glasses"
   </button>

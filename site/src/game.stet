@@ -8,6 +8,7 @@ import ./jug
 import ./pace { Elapsed, Pace }
 import ./place { Place }
 import ./scale { Standard }
+import ./speaker { Speaker }
 import ./wording
 
 pub type Screen = welcome | lesson | bench | finale
@@ -38,8 +39,12 @@ pub var was_too_brief = false
 // Whether the latest pour was ended by leaving the page, and not by the player's hand.
 pub var was_left = false
 
-// A dry glass has come back after a reload, and takes no water until it can be heard.
-pub var is_unheard = false
+// A dry glass takes no water while it's `unheard`. Once the player has `asked` to hear it, it does
+// even in silence, so that a device with no sound can play.
+type Hearing = heard | unheard | asked
+
+var hearing = Hearing.heard
+pub live is_unheard = @hearing == :unheard
 
 live saved_best = storage.slot("best-score", 0)
 pub live best_score = @saved_best.value
@@ -96,7 +101,7 @@ pub fn return_to(kept: Place?) {
   @own_set = kept?.set else GlassSet(:house)
   @was_left = kept?.was_left else false
   @was_too_brief = false
-  @is_unheard = @own_set.open is not none
+  @hearing = :unheard
   count_score()
   if @is_friends_set { return }
   @screen = match kept {
@@ -112,7 +117,16 @@ pub fn leave_friends_set(kept: Place?) {
   settle()
 }
 
-pub fn hear() { @is_unheard = false }
+pub fn hear() { @hearing = :asked }
+
+// Sound that's starting changes nothing: a new set needs no press, and a kept one goes on waiting.
+fn check_sound() {
+  match Speaker.status() {
+    :running => @hearing = :heard
+    :stopped => if @hearing == :heard { @hearing = :unheard }
+    :starting => {}
+  }
+}
 
 pub fn open_lesson() { @screen = :lesson }
 
@@ -129,7 +143,7 @@ pub fn finish() {
 
 pub fn move_on() {
   @was_too_brief = false
-  @is_unheard = false
+  @hearing = :heard
   @own_set.take_glass(Cupboard.pick())
 }
 
@@ -140,6 +154,10 @@ pub fn set_concert_pitch(is_on: Bool) { @saved_concert_pitch.set(is_on) }
 pub fn press(grip: Grip, now: F64) {
   if @hold?.grip == :latch { return put_jug_down(now) }
   if @is_holding or @is_unheard or @set.open is none { return }
+
+  // The sound may have stopped since it was last checked.
+  check_sound()
+  if @is_unheard { return }
   @hold = Hold { grip: if @is_tap_to_pour { :latch } else { grip }, since: now }
   @was_too_brief = false
 }
@@ -196,6 +214,15 @@ pub action settle() {
   restart if running
 
   await sleep(500ms)
+}
+
+task notice_sound {
+  run while @screen == :bench and @set.open is not none and not @is_holding
+
+  loop {
+    check_sound()
+    await sleep(50ms)
+  }
 }
 
 task pour {

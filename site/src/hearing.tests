@@ -1,10 +1,112 @@
 // The bench while the browser has stopped the sound. test/suspended.mjs has the real audio context.
 import test_tabs { BrowserTab, css, wait }
 import ./cupboard { Cupboard }
-import ./player { KnownCupboard, QuietSpeaker, start_game }
+import ./player { KnownCupboard, QuietSpeaker, caption, pour_for, reload, start_game, true_hold }
 import ./speaker { Speaker }
 
 with test_tabs, Cupboard = KnownCupboard {}, Speaker = QuietSpeaker {}
+
+fn stop_sound() {
+  Speaker.sound = :stopped
+  wait(100ms)
+}
+
+fn is_waiting(tab: BrowserTab) -> Bool {
+  tab.is_visible("Hear the glasses") and tab.count(css(".pour, .own .water")) == 0
+}
+
+type Hand = mouse | finger | space | enter
+
+fn put_down(tab: BrowserTab, hand: Hand) {
+  match hand {
+    :mouse => {
+      tab.hover("Hear the glasses")
+      tab.pointer_down()
+    }
+    :finger => tab.finger_down("Hear the glasses", 60.0, 20.0)
+    :space | :enter => tab.key_down(hand.name)
+  }
+}
+
+fn lift(tab: BrowserTab, hand: Hand) {
+  match hand {
+    :mouse => tab.pointer_up()
+    :finger => tab.finger_up()
+    :space | :enter => {
+      tab.key_repeat(hand.name)
+      tab.key_up(hand.name)
+    }
+  }
+}
+
+test "a press on Hear the glasses pours nothing, whether the sound comes back during it or never" {
+  set_time_limit(120s)
+  hand = Hand.all[each(0..4)]
+  is_tapping = each(false, true)
+  tab = start_game()
+  if is_tapping { tab.click("Tap to pour") }
+  stop_sound()
+  expect is_waiting(tab)
+  put_down(tab, hand)
+  if each(false, true) { Speaker.sound = :running }
+  wait(3s)
+  lift(tab, hand)
+  wait(2s)
+  expect tab.count(css(".own .water")) == 0
+  expect tab.is_visible(if is_tapping { "Start pouring" } else { "Hold to pour" })
+  tab.key_down("space")
+  wait(true_hold)
+  tab.key_up("space")
+  if is_tapping { tab.press("space") }
+  expect caption(tab)[0] == "It sings! 100 points"
+}
+
+test "a touch that sends no click still brings the pour button back" {
+  tab = start_game()
+  stop_sound()
+  tab.fire_event("Hear the glasses", "touchend")
+  expect tab.is_visible("Hold to pour")
+}
+
+test "a double click on Hear the glasses doesn't start a tapped pour" {
+  tab = start_game()
+  tab.click("Tap to pour")
+  stop_sound()
+  tab.double_click("Hear the glasses")
+  wait(2s)
+  expect tab.count(css(".own .water")) == 0 and tab.is_visible("Start pouring")
+}
+
+test "a press just as the sound stops pours nothing" {
+  tab = start_game()
+  Speaker.sound = :stopped
+  pour_for(tab, 3s)
+  expect is_waiting(tab)
+}
+
+test "a pour that's running goes on when the sound stops, and the next glass waits" {
+  tab = start_game()
+  tab.hover("Hold to pour")
+  tab.pointer_down()
+  stop_sound()
+  wait(true_hold - 100ms)
+  tab.pointer_up()
+  expect caption(tab)[0] == "It sings! 100 points"
+  wait(600ms)
+  tab.click("Next glass")
+  expect is_waiting(tab)
+}
+
+test "sound that's still starting costs a new set no press, and a kept one waits for it"
+    with Speaker = QuietSpeaker { sound: :starting } {
+  tab = start_game()
+  expect tab.is_visible("Hold to pour")
+  reload(tab)
+  expect is_waiting(tab)
+  Speaker.sound = :running
+  wait(100ms)
+  expect tab.is_visible("Hold to pour")
+}
 
 type Step = stop_sound | restore_sound | press_briefly | start_pour | end_pour | mute | next_glass
 
@@ -22,7 +124,7 @@ fn take_step(tab: BrowserTab, edit model: Model, step: Step) {
     :stop_sound | :restore_sound if model.is_stopped != (step == :stop_sound) => {
       model.is_stopped = step == :stop_sound
       model.has_had_chance = not model.is_stopped
-      Speaker.needs_press = model.is_stopped
+      Speaker.sound = if model.is_stopped { :stopped } else { :running }
     }
     :press_briefly | :start_pour if model.is_dry and not model.has_had_chance => {
       tab.key_down("space")

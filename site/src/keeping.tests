@@ -95,7 +95,7 @@ test "the dry glass that was waiting comes back, and no other is picked" {
 }
 
 test "if the sound needs a press, that one pours nothing, however long it's held"
-    with Speaker = QuietSpeaker { needs_press: true } {
+    with Speaker = QuietSpeaker { sound: :stopped } {
   way = each("space", "enter", "mouse")
   tab = start_game()
   reload(tab)

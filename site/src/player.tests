@@ -2,7 +2,7 @@
 import test_tabs { BrowserTab, css, open_tab, wait }
 import ./cupboard { Cupboard }
 import ./glass { TrueTime }
-import ./speaker { Duet, Speaker }
+import ./speaker { Duet, Speaker, Status }
 
 // Every glass from this cupboard comes true after 8.4 seconds, with 70,000 parts of water.
 pub const true_hold = 8400ms
@@ -63,11 +63,11 @@ pub const uneven_link = "/?set=a8400-72500_8400-70000_8400-68000_8400-70000"
 pub fn caption(tab: BrowserTab) -> List<Text> { tab.texts(css(".caption > *")) }
 
 // A test reads what was sounded from the port's calls.
-pub shared data QuietSpeaker { needs_press: Bool = false }
+pub shared data QuietSpeaker { sound: Status = :running }
 
 pub QuietSpeaker is Speaker {
   fn sing(self, _duet: Duet?) {}
   fn ring(self, _hertz: F64, _seconds: F64, _loudness: F64) {}
   fn set_muted(self, _is_muted: Bool) {}
-  fn is_blocked(self) -> Bool { @needs_press }
+  fn status(self) -> Status { @sound }
 }

@@ -11,6 +11,10 @@ pub data Voice { hertz: F64, harmonic: Int }
 // `flow` is the strength of the stream, from 0 to 1.
 pub data Duet { reference: Voice, own: Voice, flow: F64 }
 
+// A browser can take a moment to start the sound. It stops it for a call, and may not start it at
+// all until there's been a press. Muted sound is still `running`.
+pub type Status = starting | running | stopped
+
 pub port Speaker {
   // Keeps two glasses singing until the next call. None stops them.
   sing(duet: Duet?)
@@ -18,9 +22,7 @@ pub port Speaker {
   // Sounds one note of a tune. Its loudness is from 0 to 1.
   ring(hertz: F64, seconds: F64, loudness: F64)
   set_muted(is_muted: Bool)
-
-  // Whether the browser is keeping the sound from starting, as it may until there's been a press.
-  is_blocked() -> Bool
+  status() -> Status
 }
 
 pub fn duet(glass: Glass, standard: Standard, held_for: Int, is_eased: Bool) -> Duet {

@@ -1,9 +1,18 @@
 // The real speaker, which keeps the browser's audio running.
 import browser
-import ./speaker { Duet, Speaker }
+import ./speaker { Duet, Speaker, Status }
 import ./synth { Singers }
 
-data Studio { context: AudioContext, master: GainNode, hall: AudioNode, trickle: GainNode }
+// Sound that hasn't begun by then is being held back.
+const starting_time = 500ms
+
+data Studio {
+  context: AudioContext,
+  master: GainNode,
+  hall: AudioNode,
+  trickle: GainNode,
+  opened_at: MonotonicTime,
+}
 
 var studio: Studio? = none
 var singers: Singers? = none
@@ -16,16 +25,26 @@ fn open_studio() -> Studio? {
     context = AudioContext()
     master = GainNode(context, gain: @volume)
     master.connect(context.destination)
-    @studio = Studio { context, master, hall: synth.hall(master), trickle: synth.trickle(master) }
+    @studio = Studio {
+      context,
+      master,
+      hall: synth.hall(master),
+      trickle: synth.trickle(master),
+      opened_at: Clock.monotonic(),
+    }
   }
 
   wake()
   @studio
 }
 
-fn is_suspended() -> Bool {
+// A browser that has no Web Audio has nothing to wait for.
+fn studio_status() -> Status {
   if @studio is none { _ = open_studio() }
-  @studio?.context is some(context) and context.state != :running
+  Studio { context, opened_at, .. } = @studio else return :running
+  if context.state == :running { return :running }
+  is_new = context.current_time == 0.0 and Clock.monotonic() - opened_at < starting_time
+  if is_new { :starting } else { :stopped }
 }
 
 fn wake() {
@@ -104,5 +123,5 @@ pub WebSpeaker is Speaker {
     set_volume(if is_muted { 0.0 } else { 1.0 })
   }
 
-  fn is_blocked(self) -> Bool { is_suspended() }
+  fn status(self) -> Status { studio_status() }
 }
