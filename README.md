@@ -16,6 +16,7 @@ After eight glasses, a tune plays on them, and a chart shows where the tuning dr
 ## Pouring and scoring
 
 - **Tap to pour** is for someone who can't hold a button. One press starts the pour and the next stops it, by mouse, touch, Space, Enter or a screen reader's click, in any mix. A press counts as it goes down, and the time between the two pours just what a hold would. The switch is off at first, and can't change during a pour. While a glass is dry, Space pours wherever the focus is, so use Enter on the top bar.
+- A held pour goes on until whatever began it lets go. No other finger, pen, button or key ends it, and the browser's menu stays shut meanwhile. With Tap to pour on, any press still stops it.
 - Leaving the window spends the pour, in either way of pouring, and the result says that you left. So it does when a phone takes a holding finger away from the page, as for a call.
 - The score measures the glass as it really is, and makes no allowance for late sound. The first screen warns that wireless headphones can lag.
 - A score counts toward your best as soon as the eighth pour ends. Neither a set of 0 points nor a friend's is ever a best.

@@ -71,8 +71,15 @@ fn key_up(event: KeyEvent) {
   if game.screen == :bench and Window.find("dialog[open]", "").is_empty() { bench.key_up(event) }
 }
 
+// The browser's menu would take away the hand that's holding the jug, so a pour keeps it shut.
 view Page() {
-  <main class="dark" on.keydown={key_down(event)} on.keyup={key_up(event)}>
+  <main
+    class="dark"
+    on.keydown={key_down(event)}
+    on.keyup={key_up(event)}
+    on.pointerup={bench.pointer_up(event)}
+    on.contextmenu={if game.is_holding { event.prevent_default() }}
+  >
     <glassware.Gradients/>
     <TopBar/>
     match game.screen {

@@ -111,6 +111,11 @@ fn grip_of(event: PointerEvent) -> game.Grip {
   if event.touch or event.pen { :pointer(event.id) } else { :mouse }
 }
 
+// A keyboard has two keys that are named Enter, and a key's name can change while it's down.
+fn grip_of_key(event: KeyEvent) -> game.Grip {
+  :key(if event.code.is_empty() { event.key } else { event.code })
+}
+
 // When a pointer last came up on the bench, until its click has come.
 var lifted_at: F64? = none
 
@@ -153,14 +158,22 @@ fn moves_in(event: PointerEvent) -> List<Move> {
   [Move { x: event.client_x, y: event.client_y, time: event.time_stamp }]
 }
 
-fn slide(event: PointerEvent) {
+// A mouse sends no `pointerup` until all of its buttons are up, and tells of the others as moves.
+// `mouseup` is no use here, since a browser sends one for a finger's tap too.
+fn has_only_other_buttons_down(event: PointerEvent) -> Bool {
+  browser.event_of(event.handle)?.as<browser.PointerEvent>() is some(whole)
+    and whole.buttons != 0
+    and (whole.buttons & 1) == 0
+}
+
+fn follow(event: PointerEvent) {
   if not game.is_holding { return }
   grip = grip_of(event)
   for move in moves_in(event) { game.slide(grip, spot_at(move.x, move.y), move.time) }
+  if grip == :mouse and has_only_other_buttons_down(event) { game.release(grip, event.time_stamp) }
 }
 
-// Having `on.pointermove` makes the button follow a pointer that slides off it. A mouse sends no
-// `pointerup` until all of its buttons are up.
+// Having `on.pointermove` makes the button follow a pointer that slides off it.
 view PourButton() {
   var appeared_at = window.performance.now()
 
@@ -181,12 +194,10 @@ view PourButton() {
     autofocus
     on.pointerdown={if event.button == 0 { press(grip_of(event), event.time_stamp) }}
     on.mousedown={undo_double_tap(event)}
-    on.pointermove={slide(event)}
-    on.pointerup={game.release(grip_of(event), event.time_stamp)}
-    on.mouseup={if event.button == 0 { game.release(:mouse, event.time_stamp) }}
+    on.pointermove={follow(event)}
     on.pointercancel={game.lose_grip(grip_of(event), event.time_stamp)}
     on.contextmenu.prevent={}
-    on.keydown.enter.prevent={if not event.repeat { press(:key("Enter"), event.time_stamp) }}
+    on.keydown.enter.prevent={if not event.repeat { press(grip_of_key(event), event.time_stamp) }}
     on.click={
       if not is_from_pointer(event) and game.is_tap_to_pour { press(:latch, event.time_stamp) }
     }
@@ -246,6 +257,9 @@ view NextButton() {
   </button>
 }
 
+// The whole page hears this, since a pen's press can stop the pour button from following the mouse.
+pub fn pointer_up(event: PointerEvent) { game.release(grip_of(event), event.time_stamp) }
+
 // Whether Space last went down for a pour, and not to press a button.
 var is_space_for_pour = false
 
@@ -265,12 +279,12 @@ pub fn key_down(event: KeyEvent) {
     event.prevent_default()
   } else if event.key == " " and game.set.open is not none {
     event.prevent_default()
-    if game.is_unheard { game.hear() } else { press(:key(" "), event.time_stamp) }
+    if game.is_unheard { game.hear() } else { press(grip_of_key(event), event.time_stamp) }
   }
 }
 
 pub fn key_up(event: KeyEvent) {
   // A browser presses a button as Space comes up, and by then the next one may have the focus.
   if event.key == " " and @is_space_for_pour { event.prevent_default() }
-  game.release(:key(event.key), event.time_stamp)
+  game.release(grip_of_key(event), event.time_stamp)
 }
