@@ -59,6 +59,11 @@ After eight glasses, a tune plays on them, and a chart shows where the tuning dr
   - **A crashed tab** has whatever the browser had saved, which may be an earlier moment of the set, or nothing.
 - If what was kept is damaged, the page opens at the first screen. If nothing can be kept, the game still plays, and a reload starts afresh.
 
+## Notices
+
+- From 320 by 568 up, and at 740 by 360, no notice covers a button of the bench or the top bar, and none of those moves when a notice comes or goes.
+- Notices hang in one column under the top bar, where each can be read and dismissed. On a phone they cover the heading, or the glasses if it's on its side. Too many to fit scroll.
+
 ## Choices that the brief left open
 
 - The glasses make a major scale in just intonation. They're tuned by octave, fifths, fourths and thirds, in the order Do, High Do, Fa, La, Mi, Ti, Sol, Re. The first is tuned to the maker's glass.
@@ -145,7 +150,7 @@ It's all in site/src.
 - **Rules:** scale, jug, pace, glass, glass_set, tunes, set_code and place.
 - **State:** game and recital, cupboard, which picks each glass, and keeping, which saves the set in its tab.
 - **Sound:** speaker is the port, web_speaker provides it, and synth builds the sounds.
-- **Screens:** welcome, lesson, bench and finale, with top_bar, pitch_switch, report, sharing and wording.
+- **Screens:** welcome, lesson, bench and finale, with top_bar, notice_board, pitch_switch, report, sharing and wording.
 - **Drawings:** outline, glassware, shelf, stage, hands, knot and drift_chart.
 
-It uses Stet's look, icons, dialog, toasts and data_table. It leaves out widgets/shortcuts, which runs a command when a key goes down, since a pour also needs to know when the key comes up.
+It uses Stet's look, icons, dialog, toasts, notices and data_table. It leaves out widgets/shortcuts, which runs a command when a key goes down, since a pour also needs to know when the key comes up.

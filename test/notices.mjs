@@ -39,7 +39,10 @@ async function whatGoesWrong(tab) {
     if (covered) return `"${covered}" is covered`;
     const [hidden] = await outOfReach(tab, `${notices}, :is(${notices}) button`);
     if (hidden) return `"${hidden}" can't be read`;
-    if ((await boxesOf(tab, notices)).some(notice => before.some(button => overlap(notice, button)))) return "a notice is on a button";
+
+    // The list of toasts scrolls, and cuts off any that don't fit in it.
+    const areas = await boxesOf(tab, ".toasts, [role=alert]");
+    if (areas.some(area => before.some(button => overlap(area, button)))) return "a notice is on a button";
 
     const dismiss = `:is(${notices}) button`;
     await tab.run(selector => document.querySelector(selector).scrollIntoView({ block: "nearest" }), dismiss);

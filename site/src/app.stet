@@ -2,7 +2,6 @@
 must be proved
 
 import site
-import widgets/toasts
 import ./bench { Bench }
 import ./cupboard { Cupboard, RandomCupboard }
 import ./finale { Finale }
@@ -11,6 +10,7 @@ import ./glassware
 import ./glass_set { GlassSet }
 import ./keeping
 import ./lesson { Lesson }
+import ./notice_board { NoticeBoard }
 import ./recital
 import ./speaker { Duet, Speaker }
 import ./top_bar { TopBar }
@@ -88,6 +88,6 @@ view Page() {
       :bench => <Bench/>
       :finale => <Finale/>
     }
-    <toasts.ToastList/>
+    <NoticeBoard/>
   </main>
 }

@@ -52,9 +52,29 @@ test "a choice that can't be saved leaves Stop pouring where it was" {
   tab.tap("Start pouring")
   wait(2s)
   tab.tap("Ears only")
-  expect tab.is_visible(unsaved) and tab.bounding_boxes(css(".controls button")) == boxes
+  expect tab.has_text(css("[role=alert]"), unsaved)
+  expect tab.bounding_boxes(css(".controls button")) == boxes
   expect not boxes.any(box => box.overlaps(tab.bounding_box(css("[role=alert]"))))
   wait(true_hold - 2s)
   tab.tap("Stop pouring")
+  expect caption(tab)[0] == "It sings! 100 points"
+}
+
+test "dismissing a notice neither ends a held pour nor keeps it from ending" {
+  set_time_limit(120s)
+  key = each("space", "enter")
+  tab = start_game()
+  open_broken_link(tab)
+  tab.set_storage_full(true)
+  tab.key_down(key)
+  tab.click("Ears only")
+  for notice in [".toast", "[role=alert]"] {
+    wait(1s)
+    tab.click(css("{notice} button"))
+  }
+
+  expect not tab.is_visible(broken) and not tab.has_text(css("body"), unsaved)
+  wait(true_hold - 2s)
+  tab.key_up(key)
   expect caption(tab)[0] == "It sings! 100 points"
 }

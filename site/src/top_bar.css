@@ -1,5 +1,5 @@
 /* The buttons keep to the end, so that none moves under a finger when Start over goes. */
-header { display: flex; align-items: center; justify-content: end; gap: 0.25rem; padding: 0.6rem 1.25rem }
+header { display: flex; align-items: center; justify-content: end; gap: 0.25rem; padding: 0.6rem 1.25rem; anchor-name: --top-bar }
 
 .title { margin-right: auto; font: 1.2rem var(--font-heading) }
 .title em { color: var(--gold) }

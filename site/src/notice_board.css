@@ -1,0 +1,42 @@
+/* Notices hang in one column under the top bar, and stop short of the bench's buttons. */
+.board, .under-board {
+  --top: 3.5rem;
+  --left: auto;
+  --right: 0.75rem;
+  --foot: 5.5rem;
+  width: min(26rem, 100% - 1.5rem);
+  font-size: 0.9rem;
+}
+
+.board { position: fixed; z-index: 1; inset: var(--top) var(--right) auto var(--left); anchor-name: --board }
+
+/* The widget sets a height of its own on the element. */
+.under-board {
+  --toasts-inset: var(--top) var(--right) auto var(--left);
+  max-height: calc(100dvh - var(--top) - var(--foot)) !important;
+  overflow-y: auto;
+}
+
+@supports (top: anchor-size(height)) {
+  .board { --top: anchor-size(--top-bar height) }
+  .under-board { --top: calc(anchor-size(--top-bar height) + anchor-size(--board height)) }
+}
+
+/* On a phone that's on its side, the buttons have the right half, and notices go over the stage. */
+@media (max-height: 32rem) and (min-width: 30rem) {
+  .board, .under-board { --left: 0.75rem; --right: auto; --foot: 0px; width: min(50% - 1.5rem, 100% - 20.5rem) }
+}
+
+.under-board :global(.toast) { width: auto; margin: 0 0 0.5rem; box-shadow: none; font-size: inherit }
+
+.board :global([role]) {
+  display: flex;
+  align-items: center;
+  justify-content: space-between;
+  gap: 0.5rem;
+  margin: 0 0 0.5rem;
+  padding: 0.5rem 0.5rem 0.5rem 0.9rem;
+  border: 1px solid var(--dim);
+  border-radius: var(--radius);
+  background: var(--popover);
+}
