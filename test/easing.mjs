@@ -1,17 +1,13 @@
 #!/usr/bin/env node
 // Eases the built page's pour in ways that a page test can't.
 import assert from "node:assert/strict";
+import { key, middleOf } from "./support/hands.mjs";
 import { openKnownBench } from "./support/player.mjs";
 import { record } from "./support/recorder.mjs";
 import { assertNear, centsAbove, times } from "./support/sound.mjs";
 
 const caption = tab => tab.texts(".caption > *");
 const deadTrue = ["It sings! 100 points", "Do is dead true."];
-
-const middleOf = (tab, selector) => tab.run(selector => {
-  const { x, y, width, height } = document.querySelector(selector).getBoundingClientRect();
-  return { x: x + width / 2, y: y + height / 2 };
-}, selector);
 
 // A screen reader may move the focus, and may make up a pointer's events before its click.
 const sendEvents = (tab, selector, names) => tab.run((selector, names) => {
@@ -69,6 +65,18 @@ async function aKeyCountsFromWhenItWasPressed(tab) {
   assert.deepEqual(await caption(tab), deadTrue);
 }
 
+// Each key is what it types, and its place on a US keyboard. They're all pressed at 7.4 s.
+async function aLayoutEases(tab, keys) {
+  await openKnownBench(tab);
+  await tab.space("keyDown");
+  await tab.wait(7.4);
+  for (const [types, place] of keys) for (const type of ["keyDown", "keyUp"]) await key(tab, type, types, place);
+  await tab.wait(6);
+  await tab.space("keyUp");
+  await tab.wait(1);
+  assert.deepEqual(await caption(tab), ["It sings! 95 points", "Do is 1.3 cents flat."]);
+}
+
 // Do is eased 2 seconds short of true, and is let go when it's true. Gives when the pour started.
 async function pourEased(tab) {
   await openKnownBench(tab);
@@ -90,6 +98,8 @@ const sound = await record(async tab => {
   await aScreenReaderEases(tab, ["pointerdown", "mousedown", "pointerup", "mouseup", "click"]);
   await aSlideCountsFromWhenItWasMade(tab);
   await aKeyCountsFromWhenItWasPressed(tab);
+  await aLayoutEases(tab, [[".", "KeyE"], ["e", "KeyD"]]);
+  await aLayoutEases(tab, [["у", "KeyE"]]);
   pressed = await pourEased(tab);
 });
 
