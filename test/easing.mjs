@@ -77,6 +77,30 @@ async function aLayoutEases(tab, keys) {
   assert.deepEqual(await caption(tab), ["It sings! 95 points", "Do is 1.3 cents flat."]);
 }
 
+// Nothing that's typed here is an E, though the Russian and Greek ones look like it.
+const otherAlphabets = [..."уУеЕεΕקثეէㄷいำा𞤫"];
+const theRest = [..."fFéÉəßẹｅµ.>3€٣。\u0301", "Dead", "Process", "Unidentified", "End"];
+
+async function onlyTheRightKeysEase(tab) {
+  await openKnownBench(tab);
+  await tab.space("keyDown");
+  const isEased = () => tab.run(() => document.querySelector(".ease").ariaPressed == "true");
+  const faults = [];
+  for (const types of ["e", "E", ...otherAlphabets, ...theRest]) {
+    for (const place of ["KeyE", "KeyT"]) {
+      const eases = "eE".includes(types) || (place == "KeyE" && otherAlphabets.includes(types));
+      const ways = { plain: {}, Shift: { modifiers: 8 }, Alt: { modifiers: 1 }, Ctrl: { modifiers: 2 }, Meta: { modifiers: 4 }, repeated: { autoRepeat: true } };
+      for (const [way, more] of Object.entries(ways)) {
+        const wasEased = await isEased();
+        for (const type of ["keyDown", "keyUp"]) await key(tab, type, types, place, more);
+        const hasSwitched = await isEased() != wasEased;
+        if (hasSwitched != (eases && ["plain", "Shift"].includes(way))) faults.push(`${types} on ${place}, ${way}`);
+      }
+    }
+  }
+  assert.deepEqual(faults, []);
+}
+
 // Do is eased 2 seconds short of true, and is let go when it's true. Gives when the pour started.
 async function pourEased(tab) {
   await openKnownBench(tab);
@@ -98,6 +122,7 @@ const sound = await record(async tab => {
   await aScreenReaderEases(tab, ["pointerdown", "mousedown", "pointerup", "mouseup", "click"]);
   await aSlideCountsFromWhenItWasMade(tab);
   await aKeyCountsFromWhenItWasPressed(tab);
+  await onlyTheRightKeysEase(tab);
   await aLayoutEases(tab, [[".", "KeyE"], ["e", "KeyD"]]);
   await aLayoutEases(tab, [["у", "KeyE"]]);
   pressed = await pourEased(tab);
