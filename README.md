@@ -33,6 +33,7 @@ After eight glasses, a tune plays on them, and a chart shows where the tuning dr
 - A pour gives what a plain hold would, with eased time after the jug's 0.4 seconds of tipping counted at a fifth. That's rounded down to a millisecond once, on the total. A switch counts from when it's made, however slowly the screen draws.
 - Water that's been seen and heard stays, which is a limit on a very busy page. If it draws a frame before it hears of an earlier switch, the level waits for the eased pour to catch up, and a pour that ends within that wait keeps the extra. Letting go has the same limit, and easing shrinks it to a fifth. With every frame slowed to 150 ms, switches still counted exactly, but letting go that was heard late cost up to 1.3 cents.
 - A press on **Ease** switches it once, as it goes down, by mouse, second finger or bare click. So does **E**, in either case, but not its repeats. Both work with Tap to pour, and leave the focus on the pour button. Outside a pour, Ease is disabled.
+- Any key that types E eases. So does the key that's E on a US keyboard, when it types a letter of another alphabet than the Latin one, in either case. A vowel sign, as in Hindi, counts as a letter. No other key eases.
 - A mouse or finger that's holding the jug eases by sliding onto Ease, and restores by sliding back onto the pour button. Sliding elsewhere, or hovering, changes nothing. Letting go anywhere ends the pour, and presses nothing else.
 - Eased, the jug tips back, the stream looks and sounds thinner, and the heading reads "Easing…". The stream has its glass's color, and the finger keeps clear of it. The advice never tells how near a glass is to true.
 - Nothing moves under the player's hand when a pour starts, and the controls fit a small phone, either way up.

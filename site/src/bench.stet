@@ -260,6 +260,13 @@ view NextButton() {
 // The whole page hears this, since a pen's press can stop the pour button from following the mouse.
 pub fn pointer_up(event: PointerEvent) { game.release(grip_of(event), event.time_stamp) }
 
+// A layout that isn't Latin has no E, so the key in E's place on a US keyboard stands in for it.
+fn is_ease_key(event: KeyEvent) -> Bool {
+  if event.key is "e" | "E" { return true }
+  event.code == "KeyE"
+    and RegExp(`^(?!\p{sc=Latin}|\p{sc=Common})\p{Alphabetic}$`, "u").test(event.key)
+}
+
 // Whether Space last went down for a pour, and not to press a button.
 var is_space_for_pour = false
 
@@ -268,7 +275,7 @@ pub fn key_down(event: KeyEvent) {
   // Tab could take the focus out of the page, which would end the pour.
   if game.is_holding and event.key == "Tab" { event.prevent_default() }
 
-  if event.key is "e" | "E" and not (event.repeat or event.ctrl or event.meta or event.alt) {
+  if is_ease_key(event) and not (event.repeat or event.ctrl or event.meta or event.alt) {
     switch_ease(event.time_stamp)
   }
 
