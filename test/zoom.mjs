@@ -49,7 +49,66 @@ async function aGlassCanBePouredAndPutAway(tab) {
   assert.deepEqual(await tab.texts("h1"), ["Pour Until It Sings"]);
 }
 
+const trueSet = `?set=a${Array(8).fill("8400-70000").join("_")}z`;
+
+// Calls `look` on each screen, with every button that it can have.
+async function tour(tab, look) {
+  const after = async (label, selector) => {
+    await tab.click(label);
+    await tab.wait(0.6);
+    await look(`after ${label}`, selector);
+  };
+  await tab.visit();
+  await look("on the first screen");
+  await after("Show me how");
+  await after("Hear a third");
+
+  await openKnownBench(tab, { waters: Array(6).fill(70_000) });
+  await look("on the bench");
+  for (const [state, place] of [["suspended", "with no sound"], ["running", "with sound again"]]) {
+    await tab.run(state => { new AudioContext().state = state; }, state);
+    await tab.wait(0.1);
+    await look(place);
+  }
+  await after("Tap to pour");
+  for (const label of ["Next glass", "Hear them play"]) {
+    await tab.press("Enter");
+    await tab.wait(0.5);
+    await look("during a pour");
+    await tab.press("Enter");
+    await tab.wait(0.6);
+    await look("after a pour");
+    await after(label);
+  }
+
+  await tab.goTo(trueSet);
+  await look("on a friend's set");
+  await after("Start over", "dialog button");
+  await tab.click("Cancel");
+  await tab.run(() => { navigator.clipboard.writeText = () => Promise.reject(new DOMException("", "NotAllowedError")); });
+  await after("Copy a link", "dialog button");
+
+  await tab.goTo("?set=a84");
+  await tab.run(() => { Storage.prototype.setItem = () => { throw new DOMException("", "QuotaExceededError"); }; });
+  await after("Ears only", "header button, .toast button, [role=alert] button");
+}
+
+// Text can also be enlarged by a style, of which the page's media queries know nothing.
+async function everyButtonCanBeReached(tab) {
+  const faults = [];
+  const sizes = [[195, 422, 1], [230, 498, 1], [260, 563, 1], [422, 195, 1], [390, 844, 1.25], [390, 844, 1.5], [390, 844, 2], [844, 390, 2]];
+  for (const [width, height, textSize, isByStyle] of [...sizes, [390, 844, 1.5, true], [390, 844, 2, true]]) {
+    await zoom(tab, width, height, isByStyle ? 1 : textSize);
+    await tour(tab, async (place, selector = "header > button, section :is(button, input)") => {
+      if (isByStyle) await tab.run(size => { document.documentElement.style.fontSize = `${100 * size}%`; }, textSize);
+      for (const fault of await faultsOf(tab, selector)) faults.push(`At ${width} by ${height} with text at ${100 * textSize}%, ${place}, ${fault}.`);
+    });
+  }
+  assert.deepEqual(faults, []);
+}
+
 await record(async tab => {
+  await everyButtonCanBeReached(tab);
   for (const size of [[195, 422, 1], [390, 844, 2]]) {
     await zoom(tab, ...size);
     await aGlassCanBePouredAndPutAway(tab);

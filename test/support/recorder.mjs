@@ -20,7 +20,7 @@ function fixRandomNumbers() {
 // The page gets an audio context that renders only as far as it's told to. Times are in seconds.
 function installTape(sampleRate, longestSeconds) {
   const context = new OfflineAudioContext(1, longestSeconds * sampleRate, sampleRate);
-  Object.defineProperty(context, "state", { value: "running" });
+  Object.defineProperty(context, "state", { value: "running", writable: true });
   window.AudioContext = function () { return context; };
 
   let rendered;
