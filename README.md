@@ -60,10 +60,11 @@ After eight glasses, a tune plays on them, and a chart shows where the tuning dr
   - **A crashed tab** has whatever the browser had saved, which may be an earlier moment of the set, or nothing.
 - If what was kept is damaged, the page opens at the first screen. If nothing can be kept, the game still plays, and a reload starts afresh.
 
-## Notices
+## Notices and zoom
 
 - From 320 by 568 up, and at 740 by 360, no notice covers a button of the bench or the top bar, and none of those moves when a notice comes or goes.
 - Notices hang in one column under the top bar, where each can be read and dismissed. On a phone they cover the heading, or the glasses if it's on its side. Too many to fit scroll.
+- Down to 195 pixels wide, and with text up to 200% at 390, every button on every screen can be reached, by scrolling if need be. The top bar's buttons and the bench's show their whole words. The top bar then wraps, and Ease goes under the pour button. A notice there may have to be dismissed to reach what's under it.
 
 ## Choices that the brief left open
 

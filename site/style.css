@@ -79,6 +79,9 @@ hgroup p { font-size: 1.1rem; color: var(--dim) }
 
 .buttons { display: flex; flex-wrap: wrap; justify-content: center; gap: 0.75rem }
 
+/* Zoomed in, or with large text, a button's words wrap before it outgrows the window. */
+button.grand, dialog button { max-width: 100%; white-space: normal }
+
 button.grand {
   position: relative;
   min-width: min(17rem, 80vw);
@@ -86,6 +89,7 @@ button.grand {
   border-radius: 2rem;
   padding-inline: 1.5rem;
   font-size: 1.1rem;
+  line-height: 1.2;
 }
 
 .buttons .grand { min-width: min(15rem, 42vw) }

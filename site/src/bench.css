@@ -13,7 +13,7 @@ hgroup { width: 100% }
 .progress li {
   display: grid;
   flex: 1 0 auto;
-  min-width: 2rem;
+  min-width: min(2rem, 11.5%);
   margin: 0;
   padding: 0.2rem 0;
   border-bottom: 2px solid var(--line);
@@ -23,11 +23,11 @@ hgroup { width: 100% }
   color: var(--dim);
 }
 
-.progress b { font-size: 0.9rem; color: hsl(var(--hue) 80% 78%) }
+.progress b { font-size: min(0.9rem, 5vw); color: hsl(var(--hue) 80% 78%) }
 .progress [aria-current=step] { border-color: hsl(var(--hue) 85% 70%); color: var(--ivory) }
 
 /* Neither button's size depends on its words, or on a press, so nothing moves when a pour starts. */
-.controls { display: grid; grid-template-columns: minmax(0, 1fr) max(5.5rem, 28%); gap: 0.6rem; width: min(24rem, 100%) }
+.controls { container-type: inline-size; display: grid; grid-template-columns: minmax(0, 1fr) max(5.5rem, 28%); gap: 0.6rem; width: min(24rem, 100%) }
 .controls button.grand { min-width: 0; padding-inline: 0.5rem; scale: none; transform: none }
 
 .listen, .pour, .ease { touch-action: none; -webkit-touch-callout: none; transition: box-shadow 0.4s }
@@ -41,6 +41,11 @@ kbd { border: 1px solid; background: none; box-shadow: none; color: inherit; opa
 }
 
 /* Beside Ease, a small window's pour button has no room to name its key. */
-@media (max-width: 23rem), (max-width: 44rem) and (max-height: 32rem) {
+@container (max-width: 21rem) {
   .pour kbd { display: none }
+}
+
+/* Zoomed in, or with large text, there's no room for Ease beside it at all. */
+@container (max-width: 17rem) {
+  .controls button { grid-column: 1 / -1 }
 }

@@ -8,12 +8,12 @@
   font-size: 0.9rem;
 }
 
-.board { position: fixed; z-index: 1; inset: var(--top) var(--right) auto var(--left); anchor-name: --board }
+.board { container-type: inline-size; position: fixed; z-index: 1; inset: var(--top) var(--right) auto var(--left); anchor-name: --board }
 
 /* The widget sets a height of its own on the element. */
 .under-board {
   --toasts-inset: var(--top) var(--right) auto var(--left);
-  max-height: calc(100dvh - var(--top) - var(--foot)) !important;
+  max-height: max(4rem, 100dvh - var(--top) - var(--foot)) !important;
   overflow-y: auto;
 }
 
@@ -39,4 +39,8 @@
   border: 1px solid var(--dim);
   border-radius: var(--radius);
   background: var(--popover);
+}
+
+@container (max-width: 15rem) {
+  .board :global([role]) { flex-wrap: wrap }
 }

@@ -1,7 +1,7 @@
 /* The buttons keep to the end, so that none moves under a finger when Start over goes. */
-header { display: flex; align-items: center; justify-content: end; gap: 0.25rem; padding: 0.6rem 1.25rem; anchor-name: --top-bar }
+header { display: flex; flex-wrap: wrap; align-items: center; justify-content: end; gap: 0.25rem; padding: 0.6rem 1.25rem; anchor-name: --top-bar }
 
-.title { margin-right: auto; font: 1.2rem var(--font-heading) }
+.title { flex: 1; font: 1.2rem var(--font-heading) }
 .title em { color: var(--gold) }
 
 button { font-size: 0.9rem; color: var(--dim) }
