@@ -1,6 +1,8 @@
-import test_tabs { BrowserTab, css, open_tab, wait }
+import test_tabs { BrowserTab, css, wait }
 import ./cupboard { Cupboard }
-import ./player { KnownCupboard, QuietSpeaker, caption, start_game, true_hold, uneven_link }
+import ./player {
+  KnownCupboard, QuietSpeaker, caption, play_through, start_game, true_hold, uneven_pours,
+}
 import ./speaker { Speaker }
 
 with test_tabs, Cupboard = KnownCupboard {}, Speaker = QuietSpeaker {}
@@ -17,11 +19,10 @@ fn open_broken_link(tab: BrowserTab) {
 
 test "a finger pours at once after a link is copied" {
   set_time_limit(120s)
-  tab = open_tab(uneven_link)
-  tab.set_frame_rate(2)
+  tab = play_through(uneven_pours)
   tab.resize(320, 568)
   tab.click("Copy a link")
-  tab.click("Tune your own")
+  tab.click("Tune a new set")
   expect tab.is_visible(copied)
   box = tab.bounding_box("Hold to pour")
   tab.finger_down("Hold to pour", box.width / 2.0, box.height / 2.0)
