@@ -16,10 +16,12 @@ After eight glasses, a tune plays on them, and a chart shows where the tuning dr
 ## Pouring and scoring
 
 - **Tap to pour** is for someone who can't hold a button. One press starts the pour and the next stops it, by mouse, touch, Space, Enter or a screen reader's click, in any mix. A press counts as it goes down, and the time between the two pours just what a hold would. The switch is off at first, and can't change during a pour. While a glass is dry, Space pours wherever the focus is, so use Enter on the top bar.
+- Space pours even with Ctrl, Alt or Meta down. That's a limit where such keys change the keyboard's layout.
 - A held pour goes on until whatever began it lets go. No other finger, pen, button or key ends it, and the browser's menu stays shut meanwhile. With Tap to pour on, any press still stops it.
 - Leaving the window spends the pour, in either way of pouring, and the result says that you left. So it does when a phone takes a holding finger away from the page, as for a call.
 - The score measures the glass as it really is, and makes no allowance for late sound. The first screen warns that wireless headphones can lag.
 - A score counts toward your best as soon as the eighth pour ends. Neither a set of 0 points nor a friend's is ever a best.
+- The best score is kept under the plain name `best-score`. That's a limit too, since another page at the same origin could overwrite it.
 
 ## When the sound stops
 
@@ -87,7 +89,7 @@ After eight glasses, a tune plays on them, and a chart shows where the tuning dr
 
 ### Proved
 
-The proofs are about the game's own numbers: time, water, pitch and points. **What joins those numbers to the player is only tested:** that each press counts once and at the right moment, that the page pours by the time that it counts, what it shows, and the sound itself, including turning a pitch into hertz.
+The proofs are about the game's own numbers: time, water, pitch and points. **What joins those numbers to the player is only tested:** that each press counts once and at the right moment, that no pour starts unheard, that the page pours by the time that it counts, what it shows, and the sound itself, including turning a pitch into hertz.
 
 A glass's *slip* is how far its own pour missed. Its *drift* is how far it ended up from the pure scale.
 
@@ -119,13 +121,16 @@ The scripts in test/ play the built page in Chromium, and measure the samples th
 | What's heard at the moment of letting go is what's scored, to a quarter of a cent. That's measured in the trickle, and leaves out the delay of a real device. | duets.mjs |
 | The throb can be heard. It's over half as deep as it could be, at the rate that the slip calls for, and it stands out from the water. | duets.mjs, throb.mjs |
 | The throb slows as each interval comes true, and is then still, without the two glasses canceling. | throb.mjs |
-| An eased glass falls at a fifth of the rate, with no jump at the switch, and its water is quieter but still there. A bare click switches Ease once, and a key or a slide that's heard late counts from when it was made. | easing.mjs |
+| An eased glass falls at a fifth of the rate, with no jump at the switch, and its water is quieter but still there. A bare click switches Ease once, and a key or a slide that's heard late counts from when it was made. Only the right keys ease, with letters of eleven alphabets besides the Latin one. | easing.mjs |
 | In all eight glasses the stream has the water's color, and the finger never crosses it. This one looks, and doesn't listen. | stream.mjs |
 | Every note of all three tunes is within a cent of what its glass sang on the bench, and no tune clips. | tunes.mjs |
 | Leaving the window ends a pour where it is, eased or not, and so does lifting the left mouse button while another is down. Mute works before the first sound, and a link that can't be copied is shown. | interruptions.mjs |
 | With Tap to pour on, each press counts once, including a click that comes alone. Neither a slow tap nor a double one sets off the next button. Made-up events stand in for a screen reader. | tapping.mjs |
+| Whether a mouse, a pen, a finger, Space or Enter holds the jug, no other hand, button or key ends the pour, and letting go does. | holding.mjs |
+| With every notice showing, in windows of ten sizes, each can be read and dismissed, and none covers or moves a button of the bench or the top bar. This one only looks. | notices.mjs |
+| Zoomed in, or with large text, every button on every screen is in reach, and holds its words. This one only looks too. | zoom.mjs |
 | The page sounds in real time too, falls silent when it should, and comes back after the browser suspends its audio. | listen.mjs |
-| Any press brings suspended sound back, on every screen, and what was missed doesn't sound late. The script stands in for a phone's refusal to resume. | suspended.mjs |
+| Any press brings suspended sound back, on every screen, and what was missed doesn't sound late. Meanwhile a dry glass waits, and the press on Hear the glasses pours nothing. The script stands in for a phone's refusal to resume. | suspended.mjs |
 | After a reload, the press that Chromium needs pours nothing, and both glasses then sing. A reload ends a pour, and going Back to an older page gives no glass a second one. | reload.mjs |
 
 duets_concert.mjs and throb_concert.mjs make the checks of duets.mjs and throb.mjs at concert pitch. The other scripts play only at 384 Hz.
@@ -137,6 +142,8 @@ All but the last three move the page's clock themselves, and have Chromium rende
 - That the page feeds the model the right presses, by mouse, key and touch, and through interruptions. game.tests also plays whole games of random presses, slides and reloads, in both ways of pouring.
 - That tapping and holding give the same glass for the same time, and that an eased pour gives the very glass of a shorter plain one.
 - Easing by key, mouse, second finger and slide, and that neither button moves when a pour starts.
+- That a dry glass takes no water before the chance to hear it, in random games where the sound stops and comes back.
+- That the bench can be played while a notice shows.
 - Both of the lesson's examples, and Back to your set.
 - The Concert pitch switch, and the first screen, the lesson, the knot and the perfect set at either pitch. That neither the switch, another tab nor a friend's link moves a set's pitch.
 - That a reload at each step of a game changes nothing that's shown or sung, and what happens when storage is damaged or full.
