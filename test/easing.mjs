@@ -1,7 +1,7 @@
 #!/usr/bin/env node
 // Eases the built page's pour in ways that a page test can't.
 import assert from "node:assert/strict";
-import { key, middleOf } from "./support/hands.mjs";
+import { key, middleOf, mouse } from "./support/hands.mjs";
 import { openKnownBench } from "./support/player.mjs";
 import { record } from "./support/recorder.mjs";
 import { assertNear, centsAbove, times } from "./support/sound.mjs";
@@ -27,6 +27,18 @@ async function aScreenReaderEases(tab, names) {
   await sendEvents(tab, ".pour", names);
   await tab.wait(1);
   assert.deepEqual(await caption(tab), ["It sings! 94 points", "High Do is 1.5 cents flat."]);
+}
+
+async function aPenSlidesOntoEase(tab) {
+  await openKnownBench(tab);
+  const [pour, ease] = [await middleOf(tab, ".pour"), await middleOf(tab, ".ease")];
+  await mouse(tab, "mousePressed", pour, { pointerType: "pen", buttons: 1 });
+  await tab.wait(7.4);
+  await mouse(tab, "mouseMoved", ease, { pointerType: "pen", buttons: 1 });
+  await tab.wait(6);
+  await mouse(tab, "mouseReleased", ease, { pointerType: "pen", buttons: 0 });
+  await tab.wait(1);
+  assert.deepEqual(await caption(tab), ["It sings! 95 points", "Do is 1.3 cents flat."]);
 }
 
 // The mouse reaches Ease at 7.4 s, and moves about on it. A busy page hears of all that at 7.7 s.
@@ -120,6 +132,7 @@ let pressed;
 const sound = await record(async tab => {
   await aScreenReaderEases(tab, ["click"]);
   await aScreenReaderEases(tab, ["pointerdown", "mousedown", "pointerup", "mouseup", "click"]);
+  await aPenSlidesOntoEase(tab);
   await aSlideCountsFromWhenItWasMade(tab);
   await aKeyCountsFromWhenItWasPressed(tab);
   await onlyTheRightKeysEase(tab);

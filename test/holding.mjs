@@ -72,6 +72,23 @@ function noteMenus() {
   addEventListener("contextmenu", event => { window.hasMenu ||= !event.defaultPrevented; });
 }
 
+async function onlyAPourKeepsTheMenuShut(tab) {
+  await openKnownBench(tab);
+  await tab.run(noteMenus);
+  const opensMenu = async () => {
+    await tab.run(() => { window.hasMenu = null; });
+    await click(tab, await middleOf(tab, "h1"), { button: "right" });
+    return tab.run(() => window.hasMenu);
+  };
+  assert.equal(await opensMenu(), true, "The menu is shut before a pour.");
+  await tab.space("keyDown");
+  await tab.wait(1);
+  assert.equal(await opensMenu(), false, "The menu opens during a pour.");
+  await tab.space("keyUp");
+  await tab.wait(1);
+  assert.equal(await opensMenu(), true, "The menu is shut after a pour.");
+}
+
 // The other hand presses and drags in each place. Then the holder lets go, away from the button.
 // A second's pour leaves Do 124.3 cents sharp.
 async function whatGoesWrong(tab, holder, other) {
@@ -119,4 +136,5 @@ await record(async tab => {
   await onlyTheHolderEndsAPour(tab);
   await aFingerStopsATappedPour(tab);
   await aFingerLeavesTheMousesPour(tab);
+  await onlyAPourKeepsTheMenuShut(tab);
 });

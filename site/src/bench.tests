@@ -162,6 +162,13 @@ test "the keyboard alone pours and moves on, and a repeating key pours nothing m
   expect caption(tab)[0] == "Glass 2 of 8, the thistle" and tab.is_focused("Hold to pour")
 }
 
+test "Space pours with Ctrl, Alt or Meta down" {
+  tab = start_game()
+  tab.key_down(each("ctrl", "alt", "meta"))
+  pour_for(tab, true_hold)
+  expect caption(tab)[0] == "It sings! 100 points"
+}
+
 test "the jug tips at once, and the stream runs only while the water is rising" {
   tab = start_game()
   tab.key_down("space")

@@ -84,6 +84,17 @@ test "a press just as the sound stops pours nothing" {
   expect is_waiting(tab)
 }
 
+test "the advice after a press that was too brief comes back after Hear the glasses" {
+  tab = start_game()
+  pour_for(tab, 200ms)
+  expect caption(tab)[0] == "Not a drop yet."
+  stop_sound()
+  expect caption(tab)
+    == ["Your set is as you left it.", "Your browser needs a press before the glasses can sing."]
+  tab.click("Hear the glasses")
+  expect caption(tab)[0] == "Not a drop yet." and tab.count(css(".own .water")) == 0
+}
+
 test "a pour that's running goes on when the sound stops, and the next glass waits" {
   tab = start_game()
   tab.hover("Hold to pour")

@@ -1,6 +1,6 @@
-import test_tabs { BrowserTab, css, wait }
+import test_tabs { BrowserTab, css, open_tab, wait }
 import ./cupboard { Cupboard }
-import ./player { KnownCupboard, QuietSpeaker, pour_for, start_game, true_hold }
+import ./player { KnownCupboard, QuietSpeaker, caption, pour_for, start_game, true_hold }
 import ./speaker { Speaker }
 
 with test_tabs, Cupboard = KnownCupboard {}, Speaker = QuietSpeaker {}
@@ -22,4 +22,18 @@ test "the knot is one still line when the pour is true, and turns when it isn't"
 test "a slow throb turns the knot at its own rate, and a fast one at the top speed" {
   expect shown_rate(0.5).is_near(0.5, 0.01) and shown_rate(-0.5).is_near(-0.5, 0.01)
   expect shown_rate(60.0).is_near(4.0, 0.01)
+}
+
+test "with reduced motion, a dry glass's knot is a blur that stands still" {
+  set_time_limit(120s)
+  tab = open_tab("/")
+  tab.set_reduced_motion(true)
+  tab.set_frame_rate(5)
+  tab.click("Start tuning")
+  strands = List.filled_by(6, i => strand_shown(tab, i + 1))
+  expect tab.count(css(".knot polygon")) == 6 and Set.of(strands).size == 6
+  wait(1s)
+  expect List.filled_by(6, i => strand_shown(tab, i + 1)) == strands
+  pour_for(tab, true_hold)
+  expect caption(tab)[0] == "It sings! 100 points"
 }

@@ -1,4 +1,4 @@
-import test_tabs { BrowserTab, css }
+import test_tabs { BrowserTab, css, open_tab }
 import ./cupboard { Cupboard }
 import ./player { KnownCupboard, QuietSpeaker, play_through, uneven_pours }
 import ./speaker { Speaker }
@@ -49,4 +49,26 @@ test "a flawless set has a level chart" {
   tab = play_through(List.filled(8, 0))
   expect chart_values(tab, "circle", "cy") == List.filled(8, "120")
   expect tab.texts(css("h1, .score")) == ["Fit for a concert hall", "800 of 800 points"]
+}
+
+// Each of the first four is the quickest or the slowest glass, and La has a single drop.
+test "a set with slips of over a semitone is scored, tabled and told like any other" {
+  tab = open_tab(
+    "/?set=a5500-62750_14500-85250_5500-100000_14500-1_8400-70000_8400-70000_8400-70000_8400-70000z"
+  )
+  expect tab.texts(css("h1, .score")) == ["Fit for a dinner party", "600 of 800 points"]
+  expect tab.texts(css("tbody tr")) == [
+    "Do in unison with the maker's glass 0.0 0.0 100",
+    "High Do an octave above Do 0.0 0.0 100",
+    "Fa a fifth below High Do −116.5 −116.5 0",
+    "La a major third above Fa +218.7 +102.2 0",
+    "Mi a fourth below La 0.0 +102.2 100",
+    "Ti a fifth above Mi 0.0 +102.2 100",
+    "Sol a major third below Ti 0.0 +102.2 100",
+    "Re a fourth below Sol 0.0 +102.2 100",
+  ]
+  expect tab.texts(css(".story")) == [
+    "The biggest slip was La, 218.7 cents sharp, which the 4 glasses after it inherited. "
+      + "Fa ended up furthest from the pure scale, 116.5 cents flat.",
+  ]
 }

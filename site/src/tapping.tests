@@ -115,6 +115,20 @@ test "the switch is off at first, is remembered, and can't change during a pour"
   expect caption(tab)[0] == "It sings! 100 points" and tab.is_enabled("Tap to pour")
 }
 
+test "a held pour ends as one, though another tab turns the switch on" {
+  tab = start_game()
+  tab.key_down("space")
+  wait(2s)
+  tab.store(:local, "tap-to-pour", "true")
+  wait(5400ms)
+  expect tab.is_visible("Hold to pour")
+  tab.key_up("space")
+  expect caption(tab)[0] == "A gentle waver. 73 points"
+  wait(600ms)
+  tab.click("Next glass")
+  expect tab.is_visible("Start pouring")
+}
+
 test "leaving or reloading spends a pour that a tap started" {
   tab = start_tapping()
   tab.click("Start pouring")
