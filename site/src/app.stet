@@ -12,6 +12,7 @@ import ./keeping
 import ./lesson { Lesson }
 import ./notice_board { NoticeBoard }
 import ./recital
+import ./settings
 import ./speaker { Duet, Speaker }
 import ./top_bar { TopBar }
 import ./web_speaker { WebSpeaker }
@@ -33,11 +34,11 @@ var is_in_view = Window.is_visible()
 live duet: Duet? = match game.screen {
   :bench =>
     game.glass.map(glass => speaker.duet(glass, game.set.standard, game.held_for, game.is_eased))
-  :lesson => speaker.duet(lesson.glass, game.chosen_standard, lesson.held_for, lesson.is_eased)
+  :lesson => speaker.duet(lesson.glass, settings.standard, lesson.held_for, lesson.is_eased)
   :welcome | :finale => none
 }
 
-live is_muted = not (top_bar.is_sound_on and @is_in_view)
+live is_silenced = settings.is_muted or not @is_in_view
 
 task keep_singing {
   restart on @duet
@@ -46,9 +47,9 @@ task keep_singing {
 }
 
 task keep_volume {
-  restart on @is_muted
+  restart on @is_silenced
 
-  Speaker.set_muted(@is_muted)
+  Speaker.set_muted(@is_silenced)
 }
 
 task watch_visibility {

@@ -1,5 +1,6 @@
 // The last screen, where the finished set plays.
 import icons { Icon }
+import ./best
 import ./game
 import ./glass { full_marks }
 import ./keeping
@@ -47,8 +48,8 @@ fn go_back() {
 }
 
 view Best() {
-  if game.best_score > game.set.score() {
-    <small class="best">"Your best is {game.best_score}."</small>
+  if best.score > game.set.score() {
+    <small class="best">"Your best is {best.score}."</small>
   } else if game.set.score() > 0 {
     <small class="best">"That's your best yet."</small>
   }

@@ -1,13 +1,13 @@
 // The game in progress: which screen shows, the set so far, and the hold on the jug.
 import browser
-import storage
+import ./best
 import ./cupboard { Cupboard }
 import ./glass { Glass }
 import ./glass_set { GlassSet }
 import ./jug
 import ./pace { Elapsed, Pace }
 import ./place { Place }
-import ./scale { Standard }
+import ./settings
 import ./speaker { Speaker }
 import ./wording
 
@@ -46,24 +46,14 @@ type Hearing = heard | unheard | asked
 var hearing = Hearing.heard
 pub live is_unheard = @hearing == :unheard
 
-live saved_best = storage.slot("best-score", 0)
-pub live best_score = @saved_best.value
-
-live saved_tap_to_pour = storage.slot("tap-to-pour", false)
-
 // A pour ends in the way that it began, even if another tab changes the switch.
 pub live is_tap_to_pour = if @hold is some(hold) {
   hold.grip == :latch
 } else {
-  @saved_tap_to_pour.value
+  settings.is_tap_to_pour
 }
 
 pub live words = if @is_tap_to_pour { wording.tapping } else { wording.holding }
-
-live saved_concert_pitch = storage.slot("concert-pitch", false)
-
-// What the next set will be tuned to. A set that has been started has its own.
-pub live chosen_standard: Standard = if @saved_concert_pitch.value { :concert } else { :house }
 
 // The set that's on show. The player's own waits behind a friend's.
 pub live set = @friends_set else @own_set
@@ -86,7 +76,7 @@ pub live glass: Glass? = if @set.open is none { @set.finished.last() } else { @s
 pub live reference: Glass? = @set.finished.get(@turn - 1)
 
 pub fn start() {
-  @own_set = GlassSet(@chosen_standard)
+  @own_set = GlassSet(settings.standard)
   @friends_set = none
   @screen = :bench
   move_on()
@@ -102,7 +92,7 @@ pub fn return_to(kept: Place?) {
   @was_left = kept?.was_left else false
   @was_too_brief = false
   @hearing = :unheard
-  count_score()
+  best.count(@own_set)
   if @is_friends_set { return }
   @screen = match kept {
     some(it) => if it.is_on_last_screen { :finale } else { :bench }
@@ -146,10 +136,6 @@ pub fn move_on() {
   @hearing = :heard
   @own_set.take_glass(Cupboard.pick())
 }
-
-pub fn switch_tap_to_pour() { @saved_tap_to_pour.set(not @is_tap_to_pour) }
-
-pub fn set_concert_pitch(is_on: Bool) { @saved_concert_pitch.set(is_on) }
 
 pub fn press(grip: Grip, now: F64) {
   if @hold?.grip == :latch { return put_jug_down(now) }
@@ -199,13 +185,7 @@ fn put_jug_down(now: F64, by_leaving: Bool = false) {
   @own_set.end_pour()
   @was_too_brief = @set.open is not none
   if not @was_too_brief { settle() }
-  count_score()
-}
-
-fn count_score() {
-  if not @own_set.is_complete() { return }
-  score = @own_set.score()
-  @saved_best.change(best => best = max(best, score))
+  best.count(@own_set)
 }
 
 // A button that appears just where the last one was waits for this, so that a lifting finger or a

@@ -5,6 +5,7 @@ import ./glass_set
 import ./jug
 import ./pace { Elapsed, Pace }
 import ./scale { Note }
+import ./settings
 import ./stage { Stage }
 import ./wording { Directions }
 
@@ -110,12 +111,12 @@ pub view Lesson() {
   <section class="screen fitted">
     <hgroup>
       <h1>{@example.heading}</h1>
-      <p class="rate">"{@glass.throb_rate(game.chosen_standard).to_fixed(1)} throbs a second"</p>
+      <p class="rate">"{@glass.throb_rate(settings.standard).to_fixed(1)} throbs a second"</p>
     </hgroup>
     <Stage
       glass={@glass}
       reference={@reference}
-      standard={game.chosen_standard}
+      standard={settings.standard}
       held_for={@held_for}
       is_eased={@is_eased}
     />

@@ -1,9 +1,9 @@
 // The Concert pitch switch, which the first screen and the last both show.
-import ./game
+import ./settings
 
 // A browser gives a checkbox only Space, and Enter works the page's other switches.
 pub view PitchSwitch(hint: Str) {
-  live is_on = game.chosen_standard == :concert
+  live is_on = settings.standard == :concert
 
   <div class="pitch">
     <label>
@@ -12,8 +12,8 @@ pub view PitchSwitch(hint: Str) {
         role="switch"
         aria-describedby="pitch-hint"
         checked={@is_on}
-        on.change={game.set_concert_pitch(checked)}
-        on.keydown.enter={if not event.repeat { game.set_concert_pitch(not @is_on) }}
+        on.change={settings.set_concert_pitch(checked)}
+        on.keydown.enter={if not event.repeat { settings.set_concert_pitch(not @is_on) }}
       />
       "Concert pitch"
     </label>

@@ -2,6 +2,7 @@
 import ./game
 import ./glass_set
 import ./scale { Note }
+import ./settings
 import ./speaker
 import ./tunes { Tune }
 
@@ -13,7 +14,7 @@ pub var playing: Players? = none
 
 // The glasses on the shelf are always the ones that are heard.
 pub live set = if game.screen != :finale {
-  glass_set.flawless(game.chosen_standard)
+  glass_set.flawless(settings.standard)
 } else if @playing == :perfect_set {
   glass_set.flawless(game.set.standard)
 } else {

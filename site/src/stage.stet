@@ -5,7 +5,7 @@ import ./hands { Finger, Jug }
 import ./knot { Knot }
 import ./outline
 import ./scale { Standard }
-import ./top_bar
+import ./settings
 import ./wording
 
 const makers_water = 55_000
@@ -39,7 +39,7 @@ pub view Stage(glass: Glass, reference: Glass?, standard: Standard, held_for: In
         <text y="34">{glass.note.label}</text>
       </g>
       <g transform="translate(0 -128)">
-        if not top_bar.is_ears_only {
+        if not settings.is_ears_only {
           <Knot interval={glass.note.interval} throb_rate={glass.throb_rate(standard)}/>
         }
       </g>

@@ -1,14 +1,8 @@
-// The bar along the top, and the choices that are made there.
+// The bar along the top, with Start over and three of the switches.
 import icons { Icon }
-import storage
 import widgets/dialog
 import ./game
-
-// This isn't saved, so that nobody comes back to a page that seems broken.
-pub var is_sound_on = true
-
-live saved_ears_only = storage.slot("ears-only", false)
-pub live is_ears_only = @saved_ears_only.value
+import ./settings
 
 action start_over() {
   skip if running
@@ -33,8 +27,8 @@ pub view TopBar() {
     <button
       class="ghost"
       title="Hide the knot of light that shows the throb"
-      aria-pressed={@is_ears_only}
-      on.click={@saved_ears_only.set(not @is_ears_only)}
+      aria-pressed={settings.is_ears_only}
+      on.click={settings.set_ears_only(not settings.is_ears_only)}
     >
       <Icon name={icons.ear}/>
       "Ears only"
@@ -44,17 +38,17 @@ pub view TopBar() {
       title="Press once to start a pour, and again to stop it"
       aria-pressed={game.is_tap_to_pour}
       disabled={game.is_holding}
-      on.click={game.switch_tap_to_pour()}
+      on.click={settings.set_tap_to_pour(not settings.is_tap_to_pour)}
     >
       <Icon name={icons.pointer}/>
       "Tap to pour"
     </button>
     <button
       class="ghost"
-      aria-pressed={not @is_sound_on}
-      on.click={@is_sound_on = not @is_sound_on}
+      aria-pressed={settings.is_muted}
+      on.click={settings.set_muted(not settings.is_muted)}
     >
-      <Icon name={if @is_sound_on { icons.volume_2 } else { icons.volume_x }}/>
+      <Icon name={if settings.is_muted { icons.volume_x } else { icons.volume_2 }}/>
       "Mute"
     </button>
     <dialog.ConfirmDialog/>
