@@ -8,6 +8,7 @@ import ./finale { Finale }
 import ./game
 import ./glassware
 import ./glass_set { GlassSet }
+import ./hearing
 import ./keeping
 import ./lesson { Lesson }
 import ./notice_board { NoticeBoard }
@@ -50,6 +51,15 @@ task keep_volume {
   restart on @is_silenced
 
   Speaker.set_muted(@is_silenced)
+}
+
+task notice_sound {
+  run while game.screen == :bench and game.set.open is not none and not game.is_holding
+
+  loop {
+    hearing.check_sound()
+    await sleep(50ms)
+  }
 }
 
 task watch_visibility {

@@ -4,6 +4,7 @@ import icons { Icon }
 import page
 import ./game
 import ./glass { Glass }
+import ./hearing
 import ./jug
 import ./recital
 import ./scale { glass_count, tuning_order }
@@ -38,7 +39,7 @@ pub view Bench() {
     <div class="controls">
       if game.set.open is none {
         <NextButton/>
-      } else if game.is_unheard {
+      } else if hearing.is_unheard {
         <ListenButton/>
       } else {
         <PourButton/>
@@ -62,7 +63,7 @@ view Progress() {
 }
 
 view Advice(glass: Glass) {
-  if game.is_unheard {
+  if hearing.is_unheard {
     <h2>"Your set is as you left it."</h2>
     <p>"Your browser needs a press before the glasses can sing."</p>
   } else if game.was_too_brief {
@@ -98,9 +99,9 @@ view ListenButton() {
   <button
     class="grand listen"
     autofocus
-    on.click={game.hear()}
-    on.touchend={game.hear()}
-    on.keydown.enter.prevent={if not event.repeat { game.hear() }}
+    on.click={hearing.ask()}
+    on.touchend={hearing.ask()}
+    on.keydown.enter.prevent={if not event.repeat { hearing.ask() }}
   >
     <Icon name={icons.volume_2}/>
     "Hear the glasses"
@@ -286,7 +287,7 @@ pub fn key_down(event: KeyEvent) {
     event.prevent_default()
   } else if event.key == " " and game.set.open is not none {
     event.prevent_default()
-    if game.is_unheard { game.hear() } else { press(grip_of_key(event), event.time_stamp) }
+    if hearing.is_unheard { hearing.ask() } else { press(grip_of_key(event), event.time_stamp) }
   }
 }
 

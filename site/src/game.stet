@@ -4,11 +4,11 @@ import ./best
 import ./cupboard { Cupboard }
 import ./glass { Glass }
 import ./glass_set { GlassSet }
+import ./hearing
 import ./jug
 import ./pace { Elapsed, Pace }
 import ./place { Place }
 import ./settings
-import ./speaker { Speaker }
 import ./wording
 
 pub type Screen = welcome | lesson | bench | finale
@@ -38,13 +38,6 @@ pub var was_too_brief = false
 
 // Whether the latest pour was ended by leaving the page, and not by the player's hand.
 pub var was_left = false
-
-// A dry glass takes no water while it's `unheard`. Once the player has `asked` to hear it, it does
-// even in silence, so that a device with no sound can play.
-type Hearing = heard | unheard | asked
-
-var hearing = Hearing.heard
-pub live is_unheard = @hearing == :unheard
 
 // A pour ends in the way that it began, even if another tab changes the switch.
 pub live is_tap_to_pour = if @hold is some(hold) {
@@ -91,7 +84,7 @@ pub fn return_to(kept: Place?) {
   @own_set = kept?.set else GlassSet(:house)
   @was_left = kept?.was_left else false
   @was_too_brief = false
-  @hearing = :unheard
+  hearing.reset_for_kept_set()
   best.count(@own_set)
   if @is_friends_set { return }
   @screen = match kept {
@@ -105,17 +98,6 @@ pub fn leave_friends_set(kept: Place?) {
   @friends_set = none
   return_to(kept)
   settle()
-}
-
-pub fn hear() { @hearing = :asked }
-
-// Sound that's starting changes nothing: a new set needs no press, and a kept one goes on waiting.
-fn check_sound() {
-  match Speaker.status() {
-    :running => @hearing = :heard
-    :stopped => if @hearing == :heard { @hearing = :unheard }
-    :starting => {}
-  }
 }
 
 pub fn open_lesson() { @screen = :lesson }
@@ -133,17 +115,17 @@ pub fn finish() {
 
 pub fn move_on() {
   @was_too_brief = false
-  @hearing = :heard
+  hearing.reset_for_new_glass()
   @own_set.take_glass(Cupboard.pick())
 }
 
 pub fn press(grip: Grip, now: F64) {
   if @hold?.grip == :latch { return put_jug_down(now) }
-  if @is_holding or @is_unheard or @set.open is none { return }
+  if @is_holding or hearing.is_unheard or @set.open is none { return }
 
   // The sound may have stopped since it was last checked.
-  check_sound()
-  if @is_unheard { return }
+  hearing.check_sound()
+  if hearing.is_unheard { return }
   @hold = Hold { grip: if @is_tap_to_pour { :latch } else { grip }, since: now }
   @was_too_brief = false
 }
@@ -194,15 +176,6 @@ pub action settle() {
   restart if running
 
   await sleep(500ms)
-}
-
-task notice_sound {
-  run while @screen == :bench and @set.open is not none and not @is_holding
-
-  loop {
-    check_sound()
-    await sleep(50ms)
-  }
 }
 
 task pour {
