@@ -9,6 +9,7 @@ import ./jug
 import ./recital
 import ./scale { glass_count, tuning_order }
 import ./stage { Stage }
+import ./stray_presses
 import ./wording
 
 pub view Bench() {
@@ -16,8 +17,8 @@ pub view Bench() {
 
   <section
     class="screen fitted"
-    on.pointerup={@lifted_at = event.time_stamp}
-    on.mouseup={@lifted_at = event.time_stamp}
+    on.pointerup={stray_presses.note_lift(event)}
+    on.mouseup={stray_presses.note_lift(event)}
   >
     <hgroup>
       <h1>
@@ -117,15 +118,6 @@ fn grip_of_key(event: KeyEvent) -> game.Grip {
   :key(if event.code.is_empty() { event.key } else { event.code })
 }
 
-// When a pointer last came up on the bench, until its click has come.
-var lifted_at: F64? = none
-
-// A pointer's click comes right after it lifts, and a bare one comes alone. `click_count` can't
-// tell them apart, since screen readers differ in what they put there.
-fn is_from_pointer(click: PointerEvent) -> Bool {
-  @lifted_at.take() is some(time) and click.time_stamp - time < 100.0
-}
-
 // The focus comes to the button, so that Enter can stop a pour that something else started.
 fn press(grip: game.Grip, now: F64) {
   game.press(grip, now)
@@ -178,29 +170,25 @@ fn follow(event: PointerEvent) {
 view PourButton() {
   var appeared_at = window.performance.now()
 
-  // A double tap on the button that was here before mustn't leave the jug running. The browser
-  // counts the taps only after the second has gone down.
-  fn undo_double_tap(event: PointerEvent) {
-    if event.click_count > 1
-        and event.time_stamp - @appeared_at < 500.0
-        and game.set.open?.water == 0 {
-      game.release(:latch, event.time_stamp)
-    }
-  }
-
   <button
     id="pour"
     class="primary grand pour"
     class.held={game.is_holding}
     autofocus
     on.pointerdown={if event.button == 0 { press(grip_of(event), event.time_stamp) }}
-    on.mousedown={undo_double_tap(event)}
+    on.mousedown={
+      if stray_presses.is_double_tap_on_pour(event, @appeared_at) {
+        game.take_back_tap(event.time_stamp)
+      }
+    }
     on.pointermove={follow(event)}
     on.pointercancel={game.lose_grip(grip_of(event), event.time_stamp)}
     on.contextmenu.prevent={}
     on.keydown.enter.prevent={if not event.repeat { press(grip_of_key(event), event.time_stamp) }}
     on.click={
-      if not is_from_pointer(event) and game.is_tap_to_pour { press(:latch, event.time_stamp) }
+      if not stray_presses.is_from_pointer(event) and game.is_tap_to_pour {
+        press(:latch, event.time_stamp)
+      }
     }
   >
     <Icon name={icons.droplet}/>
@@ -226,7 +214,7 @@ view EaseButton() {
     on.pointerdown={if event.button == 0 { switch_ease(event.time_stamp) }}
     on.mousedown.prevent={}
     on.contextmenu.prevent={}
-    on.click={if not is_from_pointer(event) { switch_ease(event.time_stamp) }}
+    on.click={if not stray_presses.is_from_pointer(event) { switch_ease(event.time_stamp) }}
   >
     "Ease"
     <kbd aria-hidden="true">"E"</kbd>
@@ -242,16 +230,15 @@ fn go_on() {
   }
 }
 
-// A finger that stopped a pour may still be down when this appears, and could click it on lifting.
 view NextButton() {
   var was_pressed = false
 
   <button
     class="grand"
-    disabled={game.settle.running}
-    autofocus={not game.settle.running}
+    disabled={stray_presses.settle.running}
+    autofocus={not stray_presses.settle.running}
     on.pointerdown={@was_pressed = true}
-    on.click={if not is_from_pointer(event) or @was_pressed { go_on() }}
+    on.click={if not stray_presses.is_leftover_click(event, @was_pressed) { go_on() }}
   >
     if game.set.is_complete() { "Hear them play" } else { "Next glass" }
     <Icon name={icons.arrow_right}/>
@@ -268,9 +255,6 @@ fn is_ease_key(event: KeyEvent) -> Bool {
     and RegExp(`^(?!\p{sc=Latin}|\p{sc=Common})\p{Alphabetic}$`, "u").test(event.key)
 }
 
-// Whether Space last went down for a pour, and not to press a button.
-var is_space_for_pour = false
-
 // Space pours wherever the focus is. The page hears keys, since the bench may not have the focus.
 pub fn key_down(event: KeyEvent) {
   // Tab could take the focus out of the page, which would end the pour.
@@ -280,19 +264,15 @@ pub fn key_down(event: KeyEvent) {
     switch_ease(event.time_stamp)
   }
 
-  if event.key == " " and not event.repeat { @is_space_for_pour = game.set.open is not none }
-
-  // A key that's still down from the last button mustn't press the next one.
-  if event.repeat and event.key is " " | "Enter" {
-    event.prevent_default()
-  } else if event.key == " " and game.set.open is not none {
+  does_space_pour = game.set.open is not none
+  stray_presses.key_down(event, does_space_pour)
+  if event.key == " " and not event.repeat and does_space_pour {
     event.prevent_default()
     if hearing.is_unheard { hearing.ask() } else { press(grip_of_key(event), event.time_stamp) }
   }
 }
 
 pub fn key_up(event: KeyEvent) {
-  // A browser presses a button as Space comes up, and by then the next one may have the focus.
-  if event.key == " " and @is_space_for_pour { event.prevent_default() }
+  stray_presses.key_up(event)
   game.release(grip_of_key(event), event.time_stamp)
 }

@@ -10,11 +10,12 @@ import ./report { Report }
 import ./scale { glass_count }
 import ./sharing { ShareButton }
 import ./shelf { Shelf }
+import ./stray_presses
 import ./tunes { Tune }
 import ./wording
 
 pub view Finale() {
-  <section class="screen" class.settling={game.settle.running}>
+  <section class="screen" class.settling={stray_presses.settle.running}>
     <hgroup>
       if game.is_friends_set {
         <p>"Someone tuned these glasses by ear, and sent them to you."</p>

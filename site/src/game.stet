@@ -9,6 +9,7 @@ import ./jug
 import ./pace { Elapsed, Pace }
 import ./place { Place }
 import ./settings
+import ./stray_presses
 import ./wording
 
 pub type Screen = welcome | lesson | bench | finale
@@ -97,7 +98,7 @@ pub fn return_to(kept: Place?) {
 pub fn leave_friends_set(kept: Place?) {
   @friends_set = none
   return_to(kept)
-  settle()
+  stray_presses.settle()
 }
 
 pub fn open_lesson() { @screen = :lesson }
@@ -110,7 +111,7 @@ pub fn leave() {
 
 pub fn finish() {
   @screen = :finale
-  settle()
+  stray_presses.settle()
 }
 
 pub fn move_on() {
@@ -132,6 +133,11 @@ pub fn press(grip: Grip, now: F64) {
 
 pub fn release(grip: Grip, now: F64) {
   if @hold?.grip == grip { put_jug_down(now) }
+}
+
+// Undoes a press that latched the jug by mistake, so long as no water has run.
+pub fn take_back_tap(now: F64) {
+  if @set.open?.water == 0 { release(:latch, now) }
 }
 
 // A phone takes a finger away from the page before it shows a call or another app.
@@ -166,16 +172,8 @@ fn put_jug_down(now: F64, by_leaving: Bool = false) {
   @held_for = 0
   @own_set.end_pour()
   @was_too_brief = @set.open is not none
-  if not @was_too_brief { settle() }
+  if not @was_too_brief { stray_presses.settle() }
   best.count(@own_set)
-}
-
-// A button that appears just where the last one was waits for this, so that a lifting finger or a
-// double tap can't press it.
-pub action settle() {
-  restart if running
-
-  await sleep(500ms)
 }
 
 task pour {

@@ -7,6 +7,7 @@ import ./pace { Elapsed, Pace }
 import ./scale { Note }
 import ./settings
 import ./stage { Stage }
+import ./stray_presses
 import ./wording { Directions }
 
 table Example | note: Note | heading: Str                       | throb: Str {
@@ -87,23 +88,6 @@ fn commentary(example: Example, held: Int, words: Directions) -> (Text, Text) {
   }
 }
 
-data Tap { x: F64, y: F64, time: F64 }
-
-var opening_tap: Tap? = none
-
-pub fn open(click: PointerEvent) {
-  @opening_tap = Tap { x: click.client_x, y: click.client_y, time: click.time_stamp }
-  game.open_lesson()
-}
-
-// A button here may lie just where Show me how was, under the second half of a double tap.
-fn is_double_tap(click: PointerEvent) -> Bool {
-  @opening_tap is some(first)
-    and click.click_count > 0
-    and click.time_stamp - first.time < 500.0
-    and (click.client_x - first.x).hypot(click.client_y - first.y) < 24.0
-}
-
 pub view Lesson() {
   live (headline, detail) = commentary(@example, @poured_for, game.words)
   live other: Example = if @example == :third { :unison } else { :third }
@@ -125,14 +109,14 @@ pub view Lesson() {
       <button
         class="primary grand"
         autofocus
-        on.click={if not is_double_tap(event) { game.start() }}
+        on.click={if not stray_presses.is_double_tap_into_lesson(event) { game.start() }}
       >
         "Start tuning"
       </button>
       <button class="grand lesser" on.click={@replays += 1}>"Again"</button>
       <button
         class="grand lesser other"
-        on.click={if not is_double_tap(event) { @example = @other }}
+        on.click={if not stray_presses.is_double_tap_into_lesson(event) { @example = @other }}
       >
         "Hear a {@other.name}"
       </button>

@@ -1,8 +1,13 @@
 // The first screen.
 import ./game
-import ./lesson
 import ./pitch_switch { PitchSwitch }
 import ./shelf { Shelf }
+import ./stray_presses
+
+fn open_lesson(click: PointerEvent) {
+  stray_presses.note_tap_into_lesson(click)
+  game.open_lesson()
+}
 
 pub view Welcome() {
   <section class="screen">
@@ -16,7 +21,7 @@ pub view Welcome() {
     <Shelf/>
     <div class="buttons">
       <button class="primary grand" on.click={game.start()}>"Start tuning"</button>
-      <button class="grand lesser" on.click={lesson.open(event)}>"Show me how"</button>
+      <button class="grand lesser" on.click={open_lesson(event)}>"Show me how"</button>
       <PitchSwitch hint="Puts La at 440 Hz."/>
     </div>
     <ol class="how">
