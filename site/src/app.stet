@@ -3,6 +3,7 @@ must be proved
 
 import site
 import ./bench { Bench }
+import ./bench_input
 import ./cupboard { Cupboard, RandomCupboard }
 import ./finale { Finale }
 import ./game
@@ -71,7 +72,7 @@ task watch_visibility {
 
 fn key_down(event: KeyEvent) {
   match game.screen {
-    :bench => bench.key_down(event)
+    :bench => bench_input.key_down(event)
     :welcome | :finale => recital.key_down(event)
     :lesson => {}
   }
@@ -79,7 +80,9 @@ fn key_down(event: KeyEvent) {
 
 // The page doesn't hear a key go down in a dialog, so it ignores one that comes up there.
 fn key_up(event: KeyEvent) {
-  if game.screen == :bench and Window.find("dialog[open]", "").is_empty() { bench.key_up(event) }
+  if game.screen == :bench and Window.find("dialog[open]", "").is_empty() {
+    bench_input.key_up(event)
+  }
 }
 
 // The browser's menu would take away the hand that's holding the jug, so a pour keeps it shut.
@@ -88,7 +91,7 @@ view Page() {
     class="dark"
     on.keydown={key_down(event)}
     on.keyup={key_up(event)}
-    on.pointerup={bench.pointer_up(event)}
+    on.pointerup={bench_input.pointer_up(event)}
     on.contextmenu={if game.is_holding { event.prevent_default() }}
   >
     <glassware.Gradients/>
