@@ -17,6 +17,7 @@ import ./recital
 import ./settings
 import ./speaker { Duet, Speaker }
 import ./top_bar { TopBar }
+import ./tuning
 import ./web_speaker { WebSpeaker }
 import ./welcome { Welcome }
 
@@ -29,13 +30,14 @@ with Speaker = WebSpeaker {}
 claim never uses Speaker.ring except [speaker.ring_glass]
 
 // Water is added only by holding the jug, or in making a new set from a list of pours.
-claim never uses GlassSet.fill_to except [game.pour_until, glass_set.poured]
+claim never uses GlassSet.fill_to except [tuning.pour_until, glass_set.poured]
 
 var is_in_view = Window.is_visible()
 
 live duet: Duet? = match game.screen {
-  :bench =>
-    game.glass.map(glass => speaker.duet(glass, game.set.standard, game.held_for, game.is_eased))
+  :bench => tuning.glass.map(
+    glass => speaker.duet(glass, tuning.set.standard, tuning.held_for, tuning.is_eased)
+  )
   :lesson => speaker.duet(lesson.glass, settings.standard, lesson.held_for, lesson.is_eased)
   :welcome | :finale => none
 }
@@ -55,7 +57,7 @@ task keep_volume {
 }
 
 task notice_sound {
-  run while game.screen == :bench and game.set.open is not none and not game.is_holding
+  run while game.screen == :bench and tuning.set.open is not none and not tuning.is_holding
 
   loop {
     hearing.check_sound()
@@ -92,7 +94,7 @@ view Page() {
     on.keydown={key_down(event)}
     on.keyup={key_up(event)}
     on.pointerup={bench_input.pointer_up(event)}
-    on.contextmenu={if game.is_holding { event.prevent_default() }}
+    on.contextmenu={if tuning.is_holding { event.prevent_default() }}
   >
     <glassware.Gradients/>
     <TopBar/>

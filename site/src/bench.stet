@@ -10,10 +10,11 @@ import ./recital
 import ./scale { glass_count, tuning_order }
 import ./stage { Stage }
 import ./stray_presses
+import ./tuning
 import ./wording
 
 pub view Bench() {
-  glass = game.glass else return
+  glass = tuning.glass else return
 
   <section
     class="screen fitted"
@@ -23,22 +24,22 @@ pub view Bench() {
     <hgroup>
       <h1>
         "Tune " <em class="note-{glass.note.name}">{glass.note.label}</em>
-        " {glass.note.interval.label} {wording.reference_name(game.reference)}"
+        " {glass.note.interval.label} {wording.reference_name(tuning.reference)}"
       </h1>
       <Progress/>
     </hgroup>
     <Stage
       glass={glass}
-      reference={game.reference}
-      standard={game.set.standard}
-      held_for={game.held_for}
-      is_eased={game.is_eased}
+      reference={tuning.reference}
+      standard={tuning.set.standard}
+      held_for={tuning.held_for}
+      is_eased={tuning.is_eased}
     />
     <div class="caption" role="status">
-      if game.set.open is none { <Outcome glass={glass}/> } else { <Advice glass={glass}/> }
+      if tuning.set.open is none { <Outcome glass={glass}/> } else { <Advice glass={glass}/> }
     </div>
     <div class="controls">
-      if game.set.open is none {
+      if tuning.set.open is none {
         <NextButton/>
       } else if hearing.is_unheard {
         <ListenButton/>
@@ -53,10 +54,13 @@ pub view Bench() {
 view Progress() {
   <ol class="progress" aria-label="Points for each glass">
     for turn, note in tuning_order key turn {
-      <li class="note-{note.name}" aria-current={if turn == game.turn { "step" } else { "false" }}>
+      <li
+        class="note-{note.name}"
+        aria-current={if turn == tuning.turn { "step" } else { "false" }}
+      >
         <span>{note.label}</span>
         <b>
-          if game.set.finished.get(turn) is some(glass) { "{glass.points()}" } else { "·" }
+          if tuning.set.finished.get(turn) is some(glass) { "{glass.points()}" } else { "·" }
         </b>
       </li>
     }
@@ -67,22 +71,22 @@ view Advice(glass: Glass) {
   if hearing.is_unheard {
     <h2>"Your set is as you left it."</h2>
     <p>"Your browser needs a press before the glasses can sing."</p>
-  } else if game.was_too_brief {
+  } else if tuning.was_too_brief {
     <h2>"Not a drop yet."</h2>
-    <p>{game.words.after_too_brief}</p>
+    <p>{tuning.words.after_too_brief}</p>
   } else if glass.water == jug.brim {
     <h2>"It's full."</h2>
-    <p>"You can {game.words.to_end.lower_ascii()} now."</p>
-  } else if game.is_eased {
+    <p>"You can {tuning.words.to_end.lower_ascii()} now."</p>
+  } else if tuning.is_eased {
     <h2>"Easing…"</h2>
-    <p>"{game.words.to_end} when the throbbing slows to a stop."</p>
-  } else if game.is_holding {
+    <p>"{tuning.words.to_end} when the throbbing slows to a stop."</p>
+  } else if tuning.is_holding {
     <h2>"Listen…"</h2>
-    <p>"{game.words.to_end} when the throbbing slows to a stop. Ease to creep up on it."</p>
+    <p>"{tuning.words.to_end} when the throbbing slows to a stop. Ease to creep up on it."</p>
   } else {
-    <h2>"Glass {game.turn + 1} of {glass_count}, the {glass.shape().label}"</h2>
+    <h2>"Glass {tuning.turn + 1} of {glass_count}, the {glass.shape().label}"</h2>
     <p>
-      "You get one pour. {game.words.to_go_on} until the throbbing stops, and ease as it slows."
+      "You get one pour. {tuning.words.to_go_on} until the throbbing stops, and ease as it slows."
     </p>
   }
 }
@@ -91,7 +95,7 @@ view Outcome(glass: Glass) {
   <h2>
     "{wording.verdict(glass.points())} " <em>{glass.points().with_noun("point", "points")}</em>
   </h2>
-  <p>{wording.outcome(glass, game.was_left, game.words)}</p>
+  <p>{wording.outcome(glass, tuning.was_left, tuning.words)}</p>
 }
 
 // A phone may send no click for a long touch. Enter's own click could come after the sound, and so
@@ -116,12 +120,12 @@ view PourButton() {
   <button
     id="pour"
     class="primary grand pour"
-    class.held={game.is_holding}
+    class.held={tuning.is_holding}
     autofocus
     on.pointerdown={bench_input.pointer_down_on_pour(event)}
     on.mousedown={
       if stray_presses.is_double_tap_on_pour(event, @appeared_at) {
-        game.take_back_tap(event.time_stamp)
+        tuning.take_back_tap(event.time_stamp)
       }
     }
     on.pointermove={bench_input.pointer_move(event)}
@@ -131,7 +135,11 @@ view PourButton() {
     on.click={bench_input.click_on_pour(event)}
   >
     <Icon name={icons.droplet}/>
-    if game.is_tap_to_pour and game.is_holding { "Stop pouring" } else { {game.words.to_start} }
+    if tuning.is_tap_to_pour and tuning.is_holding {
+      "Stop pouring"
+    } else {
+      {tuning.words.to_start}
+    }
     <kbd aria-hidden="true">"Space"</kbd>
   </button>
 }
@@ -141,9 +149,9 @@ view EaseButton() {
   <button
     id="ease"
     class="grand ease"
-    aria-pressed={game.is_eased}
+    aria-pressed={tuning.is_eased}
     aria-keyshortcuts="E"
-    disabled={not game.is_holding}
+    disabled={not tuning.is_holding}
     on.pointerdown={bench_input.pointer_down_on_ease(event)}
     on.mousedown.prevent={}
     on.contextmenu.prevent={}
@@ -155,11 +163,11 @@ view EaseButton() {
 }
 
 fn go_on() {
-  if game.set.is_complete() {
+  if tuning.set.is_complete() {
     game.finish()
     recital.play(:own_set)
   } else {
-    game.move_on()
+    tuning.take_next_glass()
   }
 }
 
@@ -173,7 +181,7 @@ view NextButton() {
     on.pointerdown={@was_pressed = true}
     on.click={if not stray_presses.is_leftover_click(event, @was_pressed) { go_on() }}
   >
-    if game.set.is_complete() { "Hear them play" } else { "Next glass" }
+    if tuning.set.is_complete() { "Hear them play" } else { "Next glass" }
     <Icon name={icons.arrow_right}/>
   </button>
 }

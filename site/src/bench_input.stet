@@ -1,26 +1,27 @@
 // Reads the bench's pointers and keys, and turns them into presses, slides and letting go.
 import browser
 import page
-import ./game
 import ./hearing
+import ./hold { Grip, Spot }
 import ./stray_presses
+import ./tuning
 
 // The focus comes to the pour button, so that Enter can stop a pour that something else started.
 fn focus_on_pour() {
-  if game.is_holding { Window.focus("pour") }
+  if tuning.is_holding { Window.focus("pour") }
 }
 
-fn press_and_focus(grip: game.Grip, now: F64) {
-  game.press(grip, now)
+fn press_and_focus(grip: Grip, now: F64) {
+  tuning.press(grip, now)
   focus_on_pour()
 }
 
 fn ease_and_focus(now: F64) {
-  game.switch_ease(now)
+  tuning.switch_ease(now)
   focus_on_pour()
 }
 
-fn grip_of(event: PointerEvent) -> game.Grip {
+fn grip_of(event: PointerEvent) -> Grip {
   if event.touch or event.pen { :pointer(event.id) } else { :mouse }
 }
 
@@ -35,7 +36,7 @@ pub fn pointer_down_on_ease(event: PointerEvent) {
 
 // A bare click, such as a screen reader's, can't hold anything, so it needs Tap to pour.
 pub fn click_on_pour(click: PointerEvent) {
-  if not stray_presses.is_from_pointer(click) and game.is_tap_to_pour {
+  if not stray_presses.is_from_pointer(click) and tuning.is_tap_to_pour {
     press_and_focus(:latch, click.time_stamp)
   }
 }
@@ -45,9 +46,9 @@ pub fn click_on_ease(click: PointerEvent) {
 }
 
 // The whole page hears this, since a pen's press can stop the pour button from following the mouse.
-pub fn pointer_up(event: PointerEvent) { game.release(grip_of(event), event.time_stamp) }
+pub fn pointer_up(event: PointerEvent) { tuning.release(grip_of(event), event.time_stamp) }
 
-pub fn pointer_cancel(event: PointerEvent) { game.lose_grip(grip_of(event), event.time_stamp) }
+pub fn pointer_cancel(event: PointerEvent) { tuning.lose_grip(grip_of(event), event.time_stamp) }
 
 fn is_on(selector: Str, x: F64, y: F64) -> Bool {
   page.rect(selector) is some(box)
@@ -55,7 +56,7 @@ fn is_on(selector: Str, x: F64, y: F64) -> Bool {
     and box.y <= y < box.y + box.height
 }
 
-fn spot_at(x: F64, y: F64) -> game.Spot {
+fn spot_at(x: F64, y: F64) -> Spot {
   if is_on("#pour", x, y) { return :pour_button }
   if is_on("#ease", x, y) { :ease_button } else { :elsewhere }
 }
@@ -85,14 +86,16 @@ fn has_only_other_buttons_down(event: PointerEvent) -> Bool {
 }
 
 pub fn pointer_move(event: PointerEvent) {
-  if not game.is_holding { return }
+  if not tuning.is_holding { return }
   grip = grip_of(event)
-  for move in moves_in(event) { game.slide(grip, spot_at(move.x, move.y), move.time) }
-  if grip == :mouse and has_only_other_buttons_down(event) { game.release(grip, event.time_stamp) }
+  for move in moves_in(event) { tuning.slide(grip, spot_at(move.x, move.y), move.time) }
+  if grip == :mouse and has_only_other_buttons_down(event) {
+    tuning.release(grip, event.time_stamp)
+  }
 }
 
 // A keyboard has two keys that are named Enter, and a key's name can change while it's down.
-fn grip_of_key(event: KeyEvent) -> game.Grip {
+fn grip_of_key(event: KeyEvent) -> Grip {
   :key(if event.code.is_empty() { event.key } else { event.code })
 }
 
@@ -110,13 +113,13 @@ fn is_ease_key(event: KeyEvent) -> Bool {
 // Space pours wherever the focus is. The page hears keys, since the bench may not have the focus.
 pub fn key_down(event: KeyEvent) {
   // Tab could take the focus out of the page, which would end the pour.
-  if game.is_holding and event.key == "Tab" { event.prevent_default() }
+  if tuning.is_holding and event.key == "Tab" { event.prevent_default() }
 
   if is_ease_key(event) and not (event.repeat or event.ctrl or event.meta or event.alt) {
     ease_and_focus(event.time_stamp)
   }
 
-  does_space_pour = game.set.open is not none
+  does_space_pour = tuning.set.open is not none
   stray_presses.key_down(event, does_space_pour)
   if event.key == " " and not event.repeat and does_space_pour {
     event.prevent_default()
@@ -130,5 +133,5 @@ pub fn key_down(event: KeyEvent) {
 
 pub fn key_up(event: KeyEvent) {
   stray_presses.key_up(event)
-  game.release(grip_of_key(event), event.time_stamp)
+  tuning.release(grip_of_key(event), event.time_stamp)
 }

@@ -20,13 +20,13 @@ pub view Finale() {
       if game.is_friends_set {
         <p>"Someone tuned these glasses by ear, and sent them to you."</p>
       }
-      <h1>{wording.rank(game.set.score())}</h1>
-      <p class="score"><b>"{game.set.score()}"</b> " of {full_marks * glass_count} points"</p>
+      <h1>{wording.rank(game.shown_set.score())}</h1>
+      <p class="score"><b>"{game.shown_set.score()}"</b> " of {full_marks * glass_count} points"</p>
       if not game.is_friends_set { <Best/> }
     </hgroup>
     <Shelf/>
     <Programme/>
-    <Report glasses={game.set.finished}/>
+    <Report glasses={game.shown_set.finished}/>
     <div class="buttons">
       if game.is_friends_set and keeping.kept_place is not none {
         <button class="primary grand" on.click={go_back()}>"Back to your set"</button>
@@ -49,9 +49,9 @@ fn go_back() {
 }
 
 view Best() {
-  if best.score > game.set.score() {
+  if best.score > game.shown_set.score() {
     <small class="best">"Your best is {best.score}."</small>
-  } else if game.set.score() > 0 {
+  } else if game.shown_set.score() > 0 {
     <small class="best">"That's your best yet."</small>
   }
 }

@@ -1,6 +1,9 @@
 // Random presses, set beside a plain account of which press pours which glass, and for how long.
 import random
 import test_tabs { BrowserTab, css, open_tab, wait }
+import ./cupboard { Cupboard }
+import ./glass { Glass }
+import ./jug
 import ./player { KnownCupboard, QuietSpeaker, pour_for, reload, start_game, uneven_link }
 import ./speaker { Speaker }
 import ./scale

@@ -8,6 +8,7 @@ import ./scale { Note }
 import ./settings
 import ./stage { Stage }
 import ./stray_presses
+import ./tuning
 import ./wording { Directions }
 
 table Example | note: Note | heading: Str                       | throb: Str {
@@ -89,7 +90,7 @@ fn commentary(example: Example, held: Int, words: Directions) -> (Text, Text) {
 }
 
 pub view Lesson() {
-  live (headline, detail) = commentary(@example, @poured_for, game.words)
+  live (headline, detail) = commentary(@example, @poured_for, tuning.words)
   live other: Example = if @example == :third { :unison } else { :third }
 
   <section class="screen fitted">

@@ -16,9 +16,9 @@ pub var playing: Players? = none
 pub live set = if game.screen != :finale {
   glass_set.flawless(settings.standard)
 } else if @playing == :perfect_set {
-  glass_set.flawless(game.set.standard)
+  glass_set.flawless(game.shown_set.standard)
 } else {
-  game.set
+  game.shown_set
 }
 
 pub fn play(players: Players) { @playing = players }

@@ -26,7 +26,7 @@ pub view ShareButton() {
   action copy_link() {
     skip if running
 
-    link = "{window.location.origin}{window.location.pathname}?set={set_code.write(game.set)}"
+    link = "{window.location.origin}{window.location.pathname}?set={set_code.write(game.shown_set)}"
     if await Clipboard.write(link) {
       toasts.show("Link copied. Whoever opens it can play these glasses.", kind: :success)
     } else {

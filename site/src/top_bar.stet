@@ -3,11 +3,12 @@ import icons { Icon }
 import widgets/dialog
 import ./game
 import ./settings
+import ./tuning
 
 action start_over() {
   skip if running
 
-  if not game.own_set.finished.is_empty() {
+  if not tuning.set.finished.is_empty() {
     detail = "The glasses that you've tuned will be put away."
     if not await dialog.confirm("Start over?", detail: detail, accept: "Put them away") { return }
   }
@@ -19,7 +20,7 @@ pub view TopBar() {
   <header>
     if game.screen != :welcome {
       <span class="title">"Pour Until It " <em>"Sings"</em></span>
-      <button class="ghost" disabled={game.is_holding} on.click={start_over()}>
+      <button class="ghost" disabled={tuning.is_holding} on.click={start_over()}>
         <Icon name={icons.rotate_ccw}/>
         "Start over"
       </button>
@@ -36,8 +37,8 @@ pub view TopBar() {
     <button
       class="ghost"
       title="Press once to start a pour, and again to stop it"
-      aria-pressed={game.is_tap_to_pour}
-      disabled={game.is_holding}
+      aria-pressed={tuning.is_tap_to_pour}
+      disabled={tuning.is_holding}
       on.click={settings.set_tap_to_pour(not settings.is_tap_to_pour)}
     >
       <Icon name={icons.pointer}/>

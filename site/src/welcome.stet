@@ -3,6 +3,7 @@ import ./game
 import ./pitch_switch { PitchSwitch }
 import ./shelf { Shelf }
 import ./stray_presses
+import ./tuning
 
 fn open_lesson(click: PointerEvent) {
   stray_presses.note_tap_into_lesson(click)
@@ -26,16 +27,16 @@ pub view Welcome() {
     </div>
     <ol class="how">
       <li>
-        <b>"{game.words.to_start}."</b>
+        <b>"{tuning.words.to_start}."</b>
         " Two glasses sing together, and water lowers the pitch of yours."
       </li>
       <li>
         <b>"Listen to the throb."</b>
-        " It slows as the two come into tune. {game.words.to_end} when it's still."
+        " It slows as the two come into tune. {tuning.words.to_end} when it's still."
       </li>
       <li>
         <b>"Ease the stream."</b>
-        " {game.words.to_ease} to slow the water, and creep up on the note."
+        " {tuning.words.to_ease} to slow the water, and creep up on the note."
       </li>
       <li>
         <b>"One pour each."</b> " Your glass becomes the next one's reference, flaws and all."
