@@ -95,7 +95,8 @@ button.grand {
 .buttons .grand { min-width: min(15rem, 42vw) }
 .buttons .lesser { min-width: 0 }
 
-/* On a phone that's on its side, the stage goes beside the words and the button. */
+/* On a phone that's on its side, the stage goes beside the words and the button.
+   notice_board.css depends on these sizes, and on those of .screen and button.grand. */
 @media (max-height: 32rem) and (min-width: 30rem) {
   .fitted {
     display: grid;

@@ -36,9 +36,9 @@ var is_in_view = Window.is_visible()
 
 live duet: Duet? = match game.screen {
   :bench => tuning.glass.map(
-    glass => speaker.duet(glass, tuning.set.standard, tuning.held_for, tuning.is_eased)
+    glass => speaker.duet(glass, tuning.set.standard, tuning.plain_time, tuning.is_eased)
   )
-  :lesson => speaker.duet(lesson.glass, settings.standard, lesson.held_for, lesson.is_eased)
+  :lesson => speaker.duet(lesson.glass, settings.standard, lesson.plain_time, lesson.is_eased)
   :welcome | :finale => none
 }
 

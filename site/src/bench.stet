@@ -32,7 +32,7 @@ pub view Bench() {
       glass={glass}
       reference={tuning.reference}
       standard={tuning.set.standard}
-      held_for={tuning.held_for}
+      plain_time={tuning.plain_time}
       is_eased={tuning.is_eased}
     />
     <div class="caption" role="status">
@@ -165,7 +165,7 @@ view EaseButton() {
 fn go_on() {
   if tuning.set.is_complete() {
     game.finish()
-    recital.play(:own_set)
+    recital.play(:this_set)
   } else {
     tuning.take_next_glass()
   }

@@ -45,7 +45,7 @@ pub view Finale() {
 fn go_back() {
   recital.stop()
   Window.scroll("html", 0, 0)
-  game.leave_friends_set(keeping.kept_place)
+  game.back_to_own_set(keeping.kept_place)
 }
 
 view Best() {
@@ -60,7 +60,7 @@ view Programme() {
   <div class="programme">
     <p role="status">
       match recital.playing {
-        some(:own_set) => "These are the very pitches that were poured."
+        some(:this_set) => "These are the very pitches that were poured."
         some(:perfect_set) => "For comparison, this is another set, in perfect tune."
         none => "Touch a glass to play it, or use the keys 1 to 8."
       }
@@ -73,7 +73,7 @@ view Programme() {
           </button>
         }
       </div>
-      <PlayButton players={:own_set} label="Play this set"/>
+      <PlayButton players={:this_set} label="Play this set"/>
       <PlayButton players={:perfect_set} label="Play a perfect set"/>
     </div>
   </div>

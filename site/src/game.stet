@@ -27,7 +27,7 @@ pub fn finish() {
   stray_presses.settle()
 }
 
-pub fn leave() {
+pub fn start_over() {
   @friends_set = none
   @screen = :welcome
   tuning.drop_set()
@@ -48,7 +48,7 @@ pub fn return_to(kept: Place?) {
 }
 
 // The next screen may have Tune a new set just where the button was, so it settles first.
-pub fn leave_friends_set(kept: Place?) {
+pub fn back_to_own_set(kept: Place?) {
   @friends_set = none
   return_to(kept)
   stray_presses.settle()

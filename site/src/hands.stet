@@ -9,18 +9,18 @@ const jug_outline =
 const spout_x = -22.0
 const spout_y = -256.0
 
-pub view Jug(held_for: Int, is_eased: Bool, surface: Ring) {
-  live flow = jug.flow_after(held_for)
+pub view Jug(plain_time: Int, is_eased: Bool, surface: Ring) {
+  live flow = jug.flow_after(plain_time)
 
   if @flow > 0.0 {
     <Stream
-      held_for={held_for}
+      plain_time={plain_time}
       width={(3.0 + 4.5 * @flow) * jug.thinning(is_eased)}
       surface={surface}
     />
   }
   <g transform="translate({spout_x} {spout_y})">
-    <g class="jug" class.tipped={0 < held_for < jug.filling_time} class.eased={is_eased}>
+    <g class="jug" class.tipped={0 < plain_time < jug.filling_time} class.eased={is_eased}>
       <clipPath id="inside-jug"><path d={jug_outline}/></clipPath>
       <path class="handle" d="M -72 10 C -112 0 -116 52 -86 64"/>
       <g clip-path="url(#inside-jug)">
@@ -32,13 +32,13 @@ pub view Jug(held_for: Int, is_eased: Bool, surface: Ring) {
   </g>
 }
 
-view Stream(held_for: Int, width: F64, surface: Ring) {
+view Stream(plain_time: Int, width: F64, surface: Ring) {
   live fall =
     "M {spout_x - 2.0} {spout_y} C -4 {spout_y + 2.0} 0 {spout_y + 30.0} 0 {-surface.height}"
 
   <g class="stream" stroke-width={width}>
     <path d={@fall}/>
-    <path class="glints" d={@fall} stroke-width={width * 0.4} stroke-dashoffset={-held_for / 5}/>
+    <path class="glints" d={@fall} stroke-width={width * 0.4} stroke-dashoffset={-plain_time / 5}/>
     <ellipse class="splash" cy={-surface.height} rx={min(surface.radius, 15.0)} ry="3"/>
   </g>
 }

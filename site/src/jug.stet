@@ -1,4 +1,5 @@
-// How much water leaves the jug while the button is held. Times are in milliseconds.
+// How much water leaves the jug in a pour. Times are in milliseconds, and a pour's `plain_time` is
+// how long a hold that's never eased would take to pour as much.
 
 // Water is measured in parts of a full glass.
 pub const brim = 100_000
@@ -11,12 +12,12 @@ pub const tipping_time = 400
 const gush_time = 4000
 pub const filling_time = tipping_time + 20_000
 
-// This depends only on how long the button has been held, so a slow screen pours like a fast one.
-pub fn water_after(held: Int) -> Water {
-  claim (result == 0) == (held <= tipping_time)
-  claim (result == brim) == (held >= filling_time)
+// This depends only on the time, so a slow screen pours like a fast one.
+pub fn water_after(plain_time: Int) -> Water {
+  claim (result == 0) == (plain_time <= tipping_time)
+  claim (result == brim) == (plain_time >= filling_time)
 
-  flowing = held.clamp(tipping_time, filling_time) - tipping_time
+  flowing = plain_time.clamp(tipping_time, filling_time) - tipping_time
   gushing = min(flowing, gush_time)
   flowing * 5 / 2 + gushing * (2 * gush_time - gushing) / 320
 }
@@ -27,9 +28,9 @@ pub proof fn holding_longer_pours_more(shorter: Int, longer: Int) {
 }
 
 // How strong the stream is, from 0 when there's none to 1 as it starts.
-pub fn flow_after(held: Int) -> F64 {
-  if not (tipping_time < held < filling_time) { return 0.0 }
-  gush_left = max(0, tipping_time + gush_time - held)
+pub fn flow_after(plain_time: Int) -> F64 {
+  if not (tipping_time < plain_time < filling_time) { return 0.0 }
+  gush_left = max(0, tipping_time + gush_time - plain_time)
   trickle = 0.09
   trickle + (1.0 - trickle) * F64(gush_left) / F64(gush_time)
 }

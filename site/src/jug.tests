@@ -3,8 +3,8 @@ test "the gush fills over half the glass, and then the trickle is steady" {
     == [0, 0, 60_000, 62_500, 65_000, brim, brim]
 }
 
-test "there's a stream just while the water is rising" (held: u16) {
-  is_rising = water_after(held) > 0 and water_after(held) < brim
-  expect (flow_after(held) > 0.0) == is_rising
-  expect flow_after(held) <= 1.0
+test "there's a stream just while the water is rising" (plain_time: u16) {
+  is_rising = water_after(plain_time) > 0 and water_after(plain_time) < brim
+  expect (flow_after(plain_time) > 0.0) == is_rising
+  expect flow_after(plain_time) <= 1.0
 }

@@ -26,14 +26,15 @@ const pause_before = 3s
 const eases_at = 11_000
 const stops_at = 16_000
 
+// How long the pour has really run, with eased time counted in full.
 var poured_for: Elapsed = 0
 var replays = 0
 var example = Example.unison
 
 live is_over = @poured_for == stops_at
 pub live is_eased = eases_at <= @poured_for < stops_at
-pub live held_for = if @is_over { 0 } else { plain_time(@poured_for) }
-live water = jug.water_after(plain_time(@poured_for))
+pub live plain_time = if @is_over { 0 } else { plain_time_at(@poured_for) }
+live water = jug.water_after(plain_time_at(@poured_for))
 
 // This is none for the unison, which is tuned against the maker's glass.
 live reference: Glass? = if @example == :third { pure_fa } else { none }
@@ -45,7 +46,7 @@ pub live glass = Glass {
   water: @water,
 }
 
-fn plain_time(now: Elapsed) -> Int {
+fn plain_time_at(now: Elapsed) -> Int {
   var pace = Pace()
   pace.switch(eases_at)
   pace.plain_time(now)
@@ -75,15 +76,15 @@ task pour {
   }
 }
 
-fn commentary(example: Example, held: Int, words: Directions) -> (Text, Text) {
-  match held {
+fn commentary(example: Example, elapsed: Elapsed, words: Directions) -> (Text, Text) {
+  match elapsed {
     0..=5499 if example == :third =>
       ("La, a third above Fa", "Its throb is a faint, high shimmer, far above the two notes.")
     0 => ("Two glasses, out of tune", "The dry one is too high, and together they buzz.")
     1..=5499 => ("Water lowers the pitch", "As the two draw closer, the buzz opens into a throb.")
     5500..=9499 => ("The {example.throb} slows", "{words.to_go_on}, and listen to it stretch out.")
-    _ if held < eases_at => ("Slower, and slower…", "It's nearly there.")
-    _ if held < stops_at =>
+    _ if elapsed < eases_at => ("Slower, and slower…", "It's nearly there.")
+    _ if elapsed < stops_at =>
       ("Easing…", "The jug tips back to ease the stream, and creeps up on the note.")
     else => ("Still. {words.to_end}!", "Any more water, and the {example.throb} would come back.")
   }
@@ -102,7 +103,7 @@ pub view Lesson() {
       glass={@glass}
       reference={@reference}
       standard={settings.standard}
-      held_for={@held_for}
+      plain_time={@plain_time}
       is_eased={@is_eased}
     />
     <div class="caption" role="status"><h2>{@headline}</h2><p>{@detail}</p></div>

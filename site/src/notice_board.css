@@ -1,8 +1,11 @@
 /* Notices hang in one column under the top bar, and stop short of the bench's buttons. */
 .board, .under-board {
+  /* Without anchor-size, this has to clear one row of the top bar, which is 3.2rem (top_bar.css). */
   --top: 3.5rem;
   --left: auto;
   --right: 0.75rem;
+
+  /* This has to clear button.grand's 3.4rem, and the 2rem that .screen has under it (style.css). */
   --foot: 5.5rem;
   width: min(26rem, 100% - 1.5rem);
   font-size: 0.9rem;
@@ -22,7 +25,8 @@
   .under-board { --top: calc(anchor-size(--top-bar height) + anchor-size(--board height)) }
 }
 
-/* On a phone that's on its side, the buttons have the right half, and notices go over the stage. */
+/* On a phone that's on its side, the buttons have the right half, and notices go over the stage.
+   The 20.5rem is .fitted's 18rem column and 0.75rem gap and .screen's 1rem edge (style.css), and --left. */
 @media (max-height: 32rem) and (min-width: 30rem) {
   .board, .under-board { --left: 0.75rem; --right: auto; --foot: 0px; width: min(50% - 1.5rem, 100% - 20.5rem) }
 }

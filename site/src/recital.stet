@@ -6,8 +6,9 @@ import ./settings
 import ./speaker
 import ./tunes { Tune }
 
-// The perfect set is only there to compare with, and plays only when it's asked for.
-pub type Players = own_set | perfect_set
+// `this_set` is the one on show, which may be a friend's. The perfect set is only there to compare
+// with, and plays only when it's asked for.
+pub type Players = this_set | perfect_set
 
 pub var tune = Tune.joy
 pub var playing: Players? = none
@@ -27,7 +28,7 @@ pub fn stop() { @playing = none }
 
 pub fn choose(chosen: Tune) {
   @tune = chosen
-  @playing = @playing else :own_set
+  @playing = @playing else :this_set
 }
 
 task perform {
@@ -47,7 +48,7 @@ task perform {
   stop()
 }
 
-task stop_on_leaving {
+task stop_on_other_screens {
   restart on game.screen
 
   if game.screen != :finale { stop() }

@@ -25,7 +25,7 @@ pub port Speaker {
   status() -> Status
 }
 
-pub fn duet(glass: Glass, standard: Standard, held_for: Int, is_eased: Bool) -> Duet {
+pub fn duet(glass: Glass, standard: Standard, plain_time: Int, is_eased: Bool) -> Duet {
   interval = glass.note.interval
   Duet {
     reference: Voice {
@@ -33,7 +33,7 @@ pub fn duet(glass: Glass, standard: Standard, held_for: Int, is_eased: Bool) -> 
       harmonic: interval.reference_harmonic,
     },
     own: Voice { hertz: hertz(glass.pitch(), standard), harmonic: interval.own_harmonic },
-    flow: jug.flow_after(held_for) * jug.thinning(is_eased),
+    flow: jug.flow_after(plain_time) * jug.thinning(is_eased),
   }
 }
 

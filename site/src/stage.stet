@@ -10,7 +10,13 @@ import ./wording
 
 const makers_water = 55_000
 
-pub view Stage(glass: Glass, reference: Glass?, standard: Standard, held_for: Int, is_eased: Bool) {
+pub view Stage(
+  glass: Glass,
+  reference: Glass?,
+  standard: Standard,
+  plain_time: Int,
+  is_eased: Bool,
+) {
   live shape = glass.shape()
   live reference_shape: Shape? = reference?.shape()
   live own_outline = outline.of(@shape)
@@ -34,7 +40,11 @@ pub view Stage(glass: Glass, reference: Glass?, standard: Standard, held_for: In
       </g>
       <g class="own note-{glass.note.name}" transform="translate(160 0)">
         <Wineglass outline={@own_outline} water={glass.water} is_singing={true}/>
-        <Jug held_for={held_for} is_eased={is_eased} surface={@own_outline.surface(glass.water)}/>
+        <Jug
+          plain_time={plain_time}
+          is_eased={is_eased}
+          surface={@own_outline.surface(glass.water)}
+        />
         <Finger rim={@own_outline.rim()} keeps_aside={true}/>
         <text y="34">{glass.note.label}</text>
       </g>

@@ -16,13 +16,13 @@ fn Tone.new(output: AudioNode, hertz: F64) -> Tone {
 }
 
 // Moves a setting smoothly, since a jump would click. It's most of the way there after `seconds`.
-pub fn ease(node: AudioNode, setting: AudioParam, value: F64, seconds: F64) {
+pub fn glide(node: AudioNode, setting: AudioParam, value: F64, seconds: F64) {
   setting.set_target_at_time(value, node.context.current_time, seconds / 3.0)
 }
 
-fn Tone.swell_to(self, level: F64, seconds: F64) { ease(@volume, @volume.gain, level, seconds) }
+fn Tone.swell_to(self, level: F64, seconds: F64) { glide(@volume, @volume.gain, level, seconds) }
 
-fn Tone.slide_to(self, hertz: F64) { ease(@oscillator, @oscillator.frequency, hertz, 0.03) }
+fn Tone.slide_to(self, hertz: F64) { glide(@oscillator, @oscillator.frequency, hertz, 0.03) }
 
 fn Tone.fade_out(self) {
   @swell_to(0.0, 0.15)

@@ -5,7 +5,7 @@ import ./game
 import ./settings
 import ./tuning
 
-action start_over() {
+action ask_to_start_over() {
   skip if running
 
   if not tuning.set.finished.is_empty() {
@@ -13,14 +13,14 @@ action start_over() {
     if not await dialog.confirm("Start over?", detail: detail, accept: "Put them away") { return }
   }
 
-  game.leave()
+  game.start_over()
 }
 
 pub view TopBar() {
   <header>
     if game.screen != :welcome {
       <span class="title">"Pour Until It " <em>"Sings"</em></span>
-      <button class="ghost" disabled={tuning.is_holding} on.click={start_over()}>
+      <button class="ghost" disabled={tuning.is_holding} on.click={ask_to_start_over()}>
         <Icon name={icons.rotate_ccw}/>
         "Start over"
       </button>

@@ -17,7 +17,7 @@ pub var set = GlassSet(:house)
 var hold: Hold? = none
 
 // The hold's plain time as of the latest frame, or 0 between pours.
-pub var held_for = 0
+pub var plain_time = 0
 
 // Whether the latest hold ended before the jug had tipped. The next hold, a new glass or a kept set
 // clears it.
@@ -103,15 +103,15 @@ pub fn slide(grip: Grip, spot: Spot, now: F64) {
 
 fn pour_until(now: F64) {
   current = @hold else return
-  @held_for = current.plain_time(now)
-  @set.fill_to(jug.water_after(@held_for))
+  @plain_time = current.plain_time(now)
+  @set.fill_to(jug.water_after(@plain_time))
 }
 
 fn put_jug_down(now: F64, by_leaving: Bool = false) {
   pour_until(now)
   @was_left = by_leaving
   @hold = none
-  @held_for = 0
+  @plain_time = 0
   @set.end_pour()
   @was_too_brief = @set.open is not none
   if not @was_too_brief { stray_presses.settle() }

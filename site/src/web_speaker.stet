@@ -100,13 +100,13 @@ fn sing_duet(duet: Duet) {
 
 fn set_flow(flow: F64) {
   trickle = @studio?.trickle else return
-  synth.ease(trickle, trickle.gain, 0.12 * flow, 0.1)
+  synth.glide(trickle, trickle.gain, 0.12 * flow, 0.1)
 }
 
 fn set_volume(level: F64) {
   @volume = level
   master = @studio?.master else return
-  synth.ease(master, master.gain, level, 0.1)
+  synth.glide(master, master.gain, level, 0.1)
 }
 
 pub data WebSpeaker {}
