@@ -1,7 +1,7 @@
 #!/usr/bin/env node
 // Eases the built page's pour in ways that a page test can't.
 import assert from "node:assert/strict";
-import { key, middleOf, mouse } from "./support/hands.mjs";
+import { bareClick, keyDown, keyUp, madeUpPointer, middleOf, mouse, sendEvents, strike } from "./support/hands.mjs";
 import { openKnownBench } from "./support/player.mjs";
 import { record } from "./support/recorder.mjs";
 import { assertNear, centsAbove, times } from "./support/sound.mjs";
@@ -9,22 +9,16 @@ import { assertNear, centsAbove, times } from "./support/sound.mjs";
 const caption = tab => tab.texts(".caption > *");
 const deadTrue = ["It sings! 100 points", "Do is dead true."];
 
-// A screen reader may move the focus, and may make up a pointer's events before its click.
-const sendEvents = (tab, selector, names) => tab.run((selector, names) => {
-  const button = document.querySelector(selector);
-  button.focus();
-  for (const name of names) button.dispatchEvent(new PointerEvent(name, { bubbles: true, pointerId: 1 }));
-}, selector, names);
-
 async function aScreenReaderEases(tab, names) {
+  const press = selector => sendEvents(tab, selector, names, { movesFocus: true });
   await openKnownBench(tab, { isTapToPour: true, waters: [72_500] });
-  await tab.press("e");
-  await sendEvents(tab, ".pour", names);
+  await strike(tab, "e");
+  await press(".pour");
   await tab.wait(7.4);
-  await sendEvents(tab, ".ease", names);
+  await press(".ease");
   await tab.wait(6);
   assert.equal(await tab.run(() => document.activeElement.id), "pour");
-  await sendEvents(tab, ".pour", names);
+  await press(".pour");
   await tab.wait(1);
   assert.deepEqual(await caption(tab), ["It sings! 94 points", "High Do is 1.5 cents flat."]);
 }
@@ -45,7 +39,7 @@ async function aPenSlidesOntoEase(tab) {
 async function aSlideCountsFromWhenItWasMade(tab) {
   await openKnownBench(tab);
   const [pour, ease] = [await middleOf(tab, ".pour"), await middleOf(tab, ".ease")];
-  await tab.send("Input.dispatchMouseEvent", { type: "mousePressed", button: "left", ...pour });
+  await mouse(tab, "mousePressed", pour);
   await tab.wait(7.7);
   await tab.run((pour, ease) => {
     const move = ({ x, y }, ago, more) => Object.defineProperty(
@@ -57,7 +51,7 @@ async function aSlideCountsFromWhenItWasMade(tab) {
     document.querySelector(".pour").dispatchEvent(move(ease, 0, { coalescedEvents }));
   }, pour, ease);
   await tab.wait(4.7);
-  await tab.send("Input.dispatchMouseEvent", { type: "mouseReleased", button: "left", ...ease });
+  await mouse(tab, "mouseReleased", ease);
   await tab.wait(1);
   assert.deepEqual(await caption(tab), deadTrue);
 }
@@ -65,14 +59,14 @@ async function aSlideCountsFromWhenItWasMade(tab) {
 // E goes down at 7.4 s, and a busy page hears of it at 7.7 s.
 async function aKeyCountsFromWhenItWasPressed(tab) {
   await openKnownBench(tab);
-  await tab.space("keyDown");
+  await keyDown(tab, "Space");
   await tab.wait(7.7);
   await tab.run(() => {
     const event = new KeyboardEvent("keydown", { bubbles: true, key: "e" });
     document.activeElement.dispatchEvent(Object.defineProperty(event, "timeStamp", { value: performance.now() - 300 }));
   });
   await tab.wait(4.7);
-  await tab.space("keyUp");
+  await keyUp(tab, "Space");
   await tab.wait(1);
   assert.deepEqual(await caption(tab), deadTrue);
 }
@@ -80,11 +74,11 @@ async function aKeyCountsFromWhenItWasPressed(tab) {
 // Each key is what it types, and its place on a US keyboard. They're all pressed at 7.4 s.
 async function aLayoutEases(tab, keys) {
   await openKnownBench(tab);
-  await tab.space("keyDown");
+  await keyDown(tab, "Space");
   await tab.wait(7.4);
-  for (const [types, place] of keys) for (const type of ["keyDown", "keyUp"]) await key(tab, type, types, place);
+  for (const [types, place] of keys) await strike(tab, types, { code: place });
   await tab.wait(6);
-  await tab.space("keyUp");
+  await keyUp(tab, "Space");
   await tab.wait(1);
   assert.deepEqual(await caption(tab), ["It sings! 95 points", "Do is 1.3 cents flat."]);
 }
@@ -95,7 +89,7 @@ const theRest = [..."fFéÉəßẹｅµ.>3€٣。\u0301", "Dead", "Process", "U
 
 async function onlyTheRightKeysEase(tab) {
   await openKnownBench(tab);
-  await tab.space("keyDown");
+  await keyDown(tab, "Space");
   const isEased = () => tab.run(() => document.querySelector(".ease").ariaPressed == "true");
   const faults = [];
   for (const types of ["e", "E", ...otherAlphabets, ...theRest]) {
@@ -104,7 +98,7 @@ async function onlyTheRightKeysEase(tab) {
       const ways = { plain: {}, Shift: { modifiers: 8 }, Alt: { modifiers: 1 }, Ctrl: { modifiers: 2 }, Meta: { modifiers: 4 }, repeated: { autoRepeat: true } };
       for (const [way, more] of Object.entries(ways)) {
         const wasEased = await isEased();
-        for (const type of ["keyDown", "keyUp"]) await key(tab, type, types, place, more);
+        await strike(tab, types, { code: place, ...more });
         const hasSwitched = await isEased() != wasEased;
         if (hasSwitched != (eases && ["plain", "Shift"].includes(way))) faults.push(`${types} on ${place}, ${way}`);
       }
@@ -118,11 +112,11 @@ async function pourEased(tab) {
   await openKnownBench(tab);
   await tab.wait(1);
   const pressed = await tab.time();
-  await tab.space("keyDown");
+  await keyDown(tab, "Space");
   await tab.wait(6.4);
-  await tab.press("e");
+  await strike(tab, "e");
   await tab.wait(10);
-  await tab.space("keyUp");
+  await keyUp(tab, "Space");
   await tab.wait(1);
   assert.deepEqual(await caption(tab), deadTrue);
   return pressed;
@@ -130,8 +124,8 @@ async function pourEased(tab) {
 
 let pressed;
 const sound = await record(async tab => {
-  await aScreenReaderEases(tab, ["click"]);
-  await aScreenReaderEases(tab, ["pointerdown", "mousedown", "pointerup", "mouseup", "click"]);
+  await aScreenReaderEases(tab, bareClick);
+  await aScreenReaderEases(tab, madeUpPointer);
   await aPenSlidesOntoEase(tab);
   await aSlideCountsFromWhenItWasMade(tab);
   await aKeyCountsFromWhenItWasPressed(tab);

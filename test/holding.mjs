@@ -1,7 +1,7 @@
 #!/usr/bin/env node
 // Holds the built page's jug, while other hands do other things.
 import assert from "node:assert/strict";
-import { click, finger, key, middleOf, mouse, tap } from "./support/hands.mjs";
+import { click, finger, keyDown, keyUp, middleOf, mouse, tap } from "./support/hands.mjs";
 import { openKnownBench } from "./support/player.mjs";
 import { record } from "./support/recorder.mjs";
 
@@ -44,16 +44,16 @@ const touch = id => ({
 });
 const keyboard = (name, code, windowsVirtualKeyCode) => ({
   isKey: true,
-  down: tab => key(tab, "keyDown", name, code, { windowsVirtualKeyCode }),
+  down: tab => keyDown(tab, name, { code, windowsVirtualKeyCode }),
   move: () => {},
-  lift: tab => key(tab, "keyUp", name, code, { windowsVirtualKeyCode }),
+  lift: tab => keyUp(tab, name, { code, windowsVirtualKeyCode }),
 });
 
 const holders = {
   "the mouse": pointer("mouse", "left", 1),
   "a pen": pointer("pen", "left", 1),
   "a finger": touch(0),
-  "Space": keyboard(" ", "Space", 32),
+  "Space": keyboard("Space", "Space", 32),
   "Enter": keyboard("Enter", "Enter", 13),
 };
 const others = {
@@ -81,10 +81,10 @@ async function onlyAPourKeepsTheMenuShut(tab) {
     return tab.run(() => window.hasMenu);
   };
   assert.equal(await opensMenu(), true, "The menu is shut before a pour.");
-  await tab.space("keyDown");
+  await keyDown(tab, "Space");
   await tab.wait(1);
   assert.equal(await opensMenu(), false, "The menu opens during a pour.");
-  await tab.space("keyUp");
+  await keyUp(tab, "Space");
   await tab.wait(1);
   assert.equal(await opensMenu(), true, "The menu is shut after a pour.");
 }

@@ -1,6 +1,7 @@
 #!/usr/bin/env node
 // Interrupts the built page in ways that a page test can't.
 import assert from "node:assert/strict";
+import { keyDown, keyUp, middleOf, mouse, strike } from "./support/hands.mjs";
 import { learnTrueHolds, openKnownBench } from "./support/player.mjs";
 import { record } from "./support/recorder.mjs";
 
@@ -21,28 +22,28 @@ async function leavingEndsThePour(tab, hold) {
   await tab.visit();
   await tab.click("Start tuning");
   await tab.wait(0.1);
-  await tab.space("keyDown");
+  await keyDown(tab, "Space");
   await tab.wait(hold);
   assert.deepEqual(await tab.texts(".caption h2"), ["Listen…"]);
   assert(await tab.run(leaveWindow));
   await tab.wait(3);
   assert.deepEqual(await tab.texts(".caption h2"), ["It sings! 100 points"]);
   await tab.run(comeBack);
-  await tab.space("keyUp");
+  await keyUp(tab, "Space");
   await tab.wait(1);
   assert.deepEqual(await tab.texts(".caption h2"), ["It sings! 100 points"]);
 }
 
 async function leavingEndsAnEasedPour(tab) {
   await openKnownBench(tab);
-  await tab.space("keyDown");
+  await keyDown(tab, "Space");
   await tab.wait(7.4);
-  await tab.press("e");
+  await strike(tab, "e");
   await tab.wait(2.5);
   assert(await tab.run(leaveWindow));
   await tab.wait(1);
   await tab.run(comeBack);
-  await tab.press("e");
+  await strike(tab, "e");
   await tab.run(() => document.querySelector(".ease").click());
   await tab.wait(1);
   assert.deepEqual(await tab.texts(".caption > *"), ["Sweet. 87 points", "Do is 3.4 cents sharp: the pour ended when you left the page."]);
@@ -54,23 +55,23 @@ async function onlyTheLeftButtonPours(tab, hold, { other, liftsFirst, slidesOff 
   await tab.visit();
   await tab.click("Start tuning");
   await tab.wait(0.1);
-  const box = await tab.run(() => document.querySelector(".pour").getBoundingClientRect().toJSON());
-  let [y, buttons] = [box.y + 20, 0];
-  const mouse = (type, button) => {
+  const point = await middleOf(tab, ".pour");
+  let buttons = 0;
+  const use = (type, button) => {
     if (type != "mouseMoved") buttons ^= { left: 1, right: 2, middle: 4 }[button];
-    return tab.send("Input.dispatchMouseEvent", { type, button, buttons, x: box.x + 60, y });
+    return mouse(tab, type, point, { button, buttons });
   };
 
-  await mouse("mousePressed", "left");
+  await use("mousePressed", "left");
   await tab.wait(1);
-  if (slidesOff) y -= 200;
-  await mouse("mouseMoved", "left");
-  await mouse("mousePressed", other);
-  if (liftsFirst) await mouse("mouseReleased", other);
+  if (slidesOff) point.y -= 200;
+  await use("mouseMoved", "left");
+  await use("mousePressed", other);
+  if (liftsFirst) await use("mouseReleased", other);
   await tab.wait(hold - 1);
-  await mouse("mouseReleased", "left");
+  await use("mouseReleased", "left");
   await tab.wait(1);
-  if (!liftsFirst) await mouse("mouseReleased", other);
+  if (!liftsFirst) await use("mouseReleased", other);
   await tab.wait(0.1);
   assert.deepEqual(await tab.texts(".caption h2"), ["It sings! 100 points"], JSON.stringify({ other, liftsFirst, slidesOff }));
 }

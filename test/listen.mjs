@@ -4,6 +4,7 @@
 import assert from "node:assert/strict";
 import { setTimeout as sleep } from "node:timers/promises";
 import { until, withTab } from "./support/chromium.mjs";
+import { keyDown, keyUp } from "./support/hands.mjs";
 import { expectTone, installTap, loudest, record, shifted } from "./support/live_sound.mjs";
 
 await withTab(async tab => {
@@ -17,9 +18,9 @@ await withTab(async tab => {
   let reference = 384;
   for (const [ownHarmonic, referenceHarmonic] of [[1, 1], [1, 2], [3, 2]]) {
     await listen(0.2);
-    await tab.space("keyDown");
+    await keyDown(tab, "Space");
     await sleep(1000);
-    await tab.space("keyUp");
+    await keyUp(tab, "Space");
     const sound = await listen(1.5);
     const [caption] = await tab.texts(".caption");
     const meeting = reference * referenceHarmonic;

@@ -1,6 +1,7 @@
 #!/usr/bin/env node
 // Plays the built page in a browser that has no Web Audio.
 import assert from "node:assert/strict";
+import { keyDown, keyUp } from "./support/hands.mjs";
 import { openKnownBench } from "./support/player.mjs";
 import { record } from "./support/recorder.mjs";
 
@@ -30,9 +31,9 @@ await record(async tab => {
   await expectToPourAtOnce(tab);
 
   await openKnownBench(tab);
-  await tab.space("keyDown");
+  await keyDown(tab, "Space");
   await tab.wait(8.4);
-  await tab.space("keyUp");
+  await keyUp(tab, "Space");
   await tab.wait(1);
   assert.deepEqual(await tab.texts(".caption h2"), ["It sings! 100 points"]);
   await tab.click("Next glass");

@@ -1,7 +1,7 @@
 #!/usr/bin/env node
 // Piles every notice that the built page has onto its bench, in windows of many sizes.
 import assert from "node:assert/strict";
-import { click, middleOf } from "./support/hands.mjs";
+import { click, keyDown, keyUp, scrollTo } from "./support/hands.mjs";
 import { boxesOf, outOfReach, overlap, resize } from "./support/layout.mjs";
 import { openKnownBench } from "./support/player.mjs";
 import { record } from "./support/recorder.mjs";
@@ -13,9 +13,9 @@ const buttons = "header button, .controls button";
 // A broken link's warning, as many copied links as will show, and a choice that couldn't be saved.
 async function raiseNotices(tab) {
   await openKnownBench(tab, { waters: Array(7).fill(70_000) });
-  await tab.space("keyDown");
+  await keyDown(tab, "Space");
   await tab.wait(0.5);
-  await tab.space("keyUp");
+  await keyUp(tab, "Space");
   await tab.wait(0.6);
   await tab.click("Hear them play");
   await tab.goTo("?set=a84");
@@ -44,9 +44,7 @@ async function whatGoesWrong(tab) {
     const areas = await boxesOf(tab, ".toasts, [role=alert]");
     if (areas.some(area => before.some(button => overlap(area, button)))) return "a notice is on a button";
 
-    const dismiss = `:is(${notices}) button`;
-    await tab.run(selector => document.querySelector(selector).scrollIntoView({ block: "nearest" }), dismiss);
-    await click(tab, await middleOf(tab, dismiss));
+    await click(tab, await scrollTo(tab, `:is(${notices}) button`));
     await tab.wait(0.6);
     if (JSON.stringify(await boxesOf(tab, buttons)) != JSON.stringify(before)) return "the buttons move";
   }

@@ -3,6 +3,7 @@
 import assert from "node:assert/strict";
 import { setTimeout as sleep } from "node:timers/promises";
 import { until, withTab } from "./support/chromium.mjs";
+import { keyDown, keyUp, strike } from "./support/hands.mjs";
 import { expectTone, installTap, record, shifted } from "./support/live_sound.mjs";
 
 const friendsLink = `?set=a${Array(8).fill("8400-70000").join("_")}z`;
@@ -19,7 +20,7 @@ async function untilShown(tab, selector, words) {
 
 async function startPouring(tab) {
   await untilShown(tab, ".pour", "Hold to pour");
-  await tab.space("keyDown");
+  await keyDown(tab, "Space");
   await until(async () => (await tab.texts(".own .water")).length > 0, "No water runs.");
 }
 
@@ -30,9 +31,9 @@ async function bothGlassesSingFirst(tab) {
   await tab.reload();
   await sleep(500);
   assert.deepEqual(await tab.texts("section button:enabled"), ["Hear the glasses"]);
-  await tab.space("keyDown");
+  await keyDown(tab, "Space");
   const sound = await tab.run(record, 1.5);
-  await tab.space("keyUp");
+  await keyUp(tab, "Space");
 
   // The dry thistle is 159.444 cents sharp.
   for (const hertz of [382.45, shifted(764.906, 159.444)]) expectTone(sound, hertz);
@@ -44,8 +45,8 @@ async function aReloadEndsThePour(tab) {
   await startPouring(tab);
   await tab.reload();
   await untilShown(tab, ".caption", "the pour ended when you left the page.");
-  await tab.send("Input.dispatchKeyEvent", { type: "keyDown", key: " ", code: "Space", autoRepeat: true });
-  await tab.space("keyUp");
+  await keyDown(tab, "Space", { autoRepeat: true });
+  await keyUp(tab, "Space");
   assert.deepEqual(await tab.texts("section button:enabled"), ["Next glass"]);
 }
 
@@ -57,9 +58,9 @@ async function backGivesNoSecondPour(tab) {
   await untilShown(tab, ".score", "800");
   await tab.goTo();
   await untilShown(tab, "h1", "Tune Fa");
-  await tab.press("q");
+  await strike(tab, "q");
   await startPouring(tab);
-  await tab.space("keyUp");
+  await keyUp(tab, "Space");
   await untilShown(tab, ".caption", "you let go early");
   const [caption] = await tab.texts(".caption");
   await tab.run(() => { setTimeout(() => history.go(-2)); });

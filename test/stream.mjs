@@ -1,6 +1,7 @@
 #!/usr/bin/env node
 // Looks at the stream in each glass. A page test can't read colors, or move the finger's animation on.
 import assert from "node:assert/strict";
+import { keyDown, keyUp } from "./support/hands.mjs";
 import { openKnownBench, turns } from "./support/player.mjs";
 import { record } from "./support/recorder.mjs";
 
@@ -27,7 +28,7 @@ function gaps() {
 await record(async tab => {
   for (const [turn, { name }] of turns.entries()) {
     await openKnownBench(tab, { waters: Array(turn).fill(70_000) });
-    await tab.space("keyDown");
+    await keyDown(tab, "Space");
 
     // The stream is widest as it starts.
     await tab.wait(0.5);
@@ -36,6 +37,6 @@ await record(async tab => {
     const spaces = await tab.run(gaps);
     assert(Math.min(...spaces) > 0, `The finger crosses ${name}'s stream.`);
     assert(Math.max(...spaces) > Math.min(...spaces), `${name}'s finger doesn't move.`);
-    await tab.space("keyUp");
+    await keyUp(tab, "Space");
   }
 });

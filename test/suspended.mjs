@@ -4,7 +4,7 @@
 import assert from "node:assert/strict";
 import { setTimeout as sleep } from "node:timers/promises";
 import { until, withTab } from "./support/chromium.mjs";
-import { click, finger, key, middleOf, tap } from "./support/hands.mjs";
+import { click, finger, keyDown, keyUp, middleOf, strike, tap } from "./support/hands.mjs";
 
 // This runs in the page. After `takeCall`, the sound can't be resumed until the next press. A
 // browser either rejects a request to resume it, or leaves that waiting.
@@ -63,7 +63,7 @@ async function aTapWakesTheBench(tab) {
   await tab.visit();
   await tab.click("Start tuning");
   await takeCall(tab);
-  await tab.press("Enter");
+  await strike(tab, "Enter");
   await until(() => isSounding(tab), "The bench stays silent after a tap on the jug.");
   assert.deepEqual(await tab.texts(".own .water"), []);
 }
@@ -96,11 +96,14 @@ async function hearingStartsNoTappedPour(tab) {
   await tab.visit();
   await tab.click("Tap to pour");
   await tab.click("Start tuning");
-  const strike = (name, code) => async () => {
-    for (const type of ["keyDown", "keyUp"]) await key(tab, type, name, code);
+
+  // The page has time to draw the pour button between a key's two halves.
+  const unhurried = name => async () => {
+    await keyDown(tab, name);
+    await keyUp(tab, name);
   };
   const point = await middleOf(tab, ".controls button");
-  for (const press of [() => tap(tab, point), () => click(tab, point), strike(" ", "Space"), strike("Enter", "Enter")]) {
+  for (const press of [() => tap(tab, point), () => click(tab, point), unhurried("Space"), unhurried("Enter")]) {
     await takeCall(tab);
     await untilOffered(tab, "Hear the glasses");
     await press();
@@ -127,19 +130,12 @@ async function soundThatNeverStartsIsWaitedFor(tab) {
   await untilOffered(tab, "Hold to pour");
 }
 
-// None of these lands on a control, or asks for a sound.
+// None of these lands on a control, or asks for a sound. With no count, the mouse sends no click.
 const corner = { x: 3, y: 3 };
 const presses = {
-  "a key": tab => tab.press("q"),
-  async "a click"(tab) {
-    for (const type of ["mousePressed", "mouseReleased"]) {
-      await tab.send("Input.dispatchMouseEvent", { type, ...corner, button: "left" });
-    }
-  },
-  async "a touch"(tab) {
-    await tab.send("Input.dispatchTouchEvent", { type: "touchStart", touchPoints: [corner] });
-    await tab.send("Input.dispatchTouchEvent", { type: "touchEnd", touchPoints: [] });
-  },
+  "a key": tab => strike(tab, "q"),
+  "the mouse": tab => click(tab, corner, { clickCount: 0 }),
+  "a touch": tab => tap(tab, corner),
 };
 
 const trueSet = `?set=a${Array(8).fill("8400-70000").join("_")}z`;
@@ -181,12 +177,12 @@ async function missedSoundsStayMissed(tab, refusal) {
     await tab.click(button);
   }
   await sleep(1200);
-  await tab.press("q");
+  await strike(tab, "q");
   const loudest = await peak(tab);
   assert(loudest < 0.001, `When the browser ${refusal}, sounds that were missed come later, and peak at ${loudest}.`);
 
   await takeCall(tab, refusal);
-  await tab.press("5");
+  await strike(tab, "5");
   assert(await peak(tab) > 0.05, `When the browser ${refusal}, the note that brings the sound back isn't heard.`);
 }
 

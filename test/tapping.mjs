@@ -1,44 +1,30 @@
 #!/usr/bin/env node
 // Presses the built page with Tap to pour on, in ways that a page test can't.
 import assert from "node:assert/strict";
+import { bareClick, click, finger, keyDown, keyUp, madeUpPointer, middleOf, sendEvents, strike } from "./support/hands.mjs";
 import { openKnownBench } from "./support/player.mjs";
 import { record } from "./support/recorder.mjs";
 
 const openBench = (tab, { isTapToPour = true } = {}) => openKnownBench(tab, { isTapToPour });
 
-const middleOfButton = tab => tab.run(() => {
-  const { x, y, width, height } = document.querySelector("section button").getBoundingClientRect();
-  return { x: x + width / 2, y: y + height / 2 };
-});
+// This is the pour button, or Next glass in its place.
+const button = "section button";
 
-// The browser tells a tap from a long press by these times, so a busy machine can't change which it is.
-async function touch(tab, seconds, { at, start = Date.now() / 1000 } = {}) {
-  const touchPoints = [at ?? await middleOfButton(tab)];
-  await tab.send("Input.dispatchTouchEvent", { type: "touchStart", touchPoints, timestamp: start });
+// A touch that lasts this long on the page's clock. The browser tells a tap from a long press by the
+// timestamps, so it always takes this for a tap, however busy the machine is.
+async function tapFor(tab, point, seconds, start = Date.now() / 1000) {
+  await finger(tab, "touchStart", point, { timestamp: start });
   await tab.wait(seconds);
-  await tab.send("Input.dispatchTouchEvent", { type: "touchEnd", touchPoints: [], timestamp: start + 0.05 });
+  await finger(tab, "touchEnd", point, { timestamp: start + 0.05 });
 }
-
-async function mouseClick(tab, { at, clickCount = 1 } = {}) {
-  const point = at ?? await middleOfButton(tab);
-  for (const type of ["mousePressed", "mouseReleased"]) {
-    await tab.send("Input.dispatchMouseEvent", { type, button: "left", clickCount, ...point });
-  }
-}
-
-// Some screen readers make up a pointer's events before their click, and some give it a count.
-const sendEvents = (names, detail) => tab => tab.run((names, detail) => {
-  const button = document.querySelector("section button");
-  for (const name of names) button.dispatchEvent(new PointerEvent(name, { bubbles: true, detail, pointerId: 1 }));
-}, names, detail);
 
 const presses = {
-  "a bare click": sendEvents(["click"], 0),
-  "a counted click": sendEvents(["click"], 1),
-  "a made-up pointer": sendEvents(["pointerdown", "mousedown", "pointerup", "mouseup", "click"], 0),
-  "the mouse": tab => mouseClick(tab),
-  "a finger": tab => touch(tab, 0),
-  "Enter": tab => tab.press("Enter"),
+  "a bare click": tab => sendEvents(tab, button, bareClick),
+  "a counted click": tab => sendEvents(tab, button, bareClick, { clickCount: 1 }),
+  "a made-up pointer": tab => sendEvents(tab, button, madeUpPointer),
+  "the mouse": async tab => click(tab, await middleOf(tab, button)),
+  "a finger": async tab => tapFor(tab, await middleOf(tab, button), 0),
+  "Enter": tab => strike(tab, "Enter"),
 };
 
 // A second pours 15,375 parts, which take Do from 149.545 cents sharp to 124.334.
@@ -59,9 +45,9 @@ async function spaceStopsWhatAClickStarted(tab) {
   await openBench(tab);
   await presses["a bare click"](tab);
   await tab.wait(9.4);
-  await tab.space("keyDown");
+  await keyDown(tab, "Space");
   await tab.wait(2);
-  await tab.space("keyUp");
+  await keyUp(tab, "Space");
   await tab.wait(1);
   assert.deepEqual(await tab.texts(".caption > *"), ["A gentle waver. 73 points", "Do is 6.9 cents flat: you stopped late."]);
 }
@@ -77,9 +63,9 @@ async function aBareClickNeedsTheSwitch(tab) {
 // Next glass all of that tap but its click, which this adds.
 async function aSlowTapOnlyStops(tab) {
   await openBench(tab);
-  await tab.press("Enter");
+  await strike(tab, "Enter");
   await tab.wait(1);
-  await touch(tab, 0.7);
+  await tapFor(tab, await middleOf(tab, button), 0.7);
   await presses["a counted click"](tab);
   await tab.wait(1);
   assert.deepEqual(await tab.texts(".caption h2"), ["Ouch. 0 points"]);
@@ -88,12 +74,12 @@ async function aSlowTapOnlyStops(tab) {
 async function aDoubleTapOnNextGlassPoursNothing(tab, byTouch) {
   await eachPressCountsOnce(tab, "Enter", "Enter");
   for (const _ of [1, 2]) {
-    await tab.press("Enter");
+    await strike(tab, "Enter");
     await tab.wait(1);
   }
-  const [at, start] = [await middleOfButton(tab), Date.now() / 1000];
+  const [point, start] = [await middleOf(tab, button), Date.now() / 1000];
   for (const clickCount of [1, 2]) {
-    await (byTouch ? touch(tab, 0.05, { at, start: start + clickCount * 0.2 }) : mouseClick(tab, { at, clickCount }));
+    await (byTouch ? tapFor(tab, point, 0.05, start + clickCount * 0.2) : click(tab, point, { clickCount }));
     await tab.wait(0.15);
   }
   await tab.wait(2);

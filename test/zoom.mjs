@@ -1,7 +1,7 @@
 #!/usr/bin/env node
 // Plays the built page zoomed in, and with large text.
 import assert from "node:assert/strict";
-import { click, finger, middleOf } from "./support/hands.mjs";
+import { click, finger, scrollTo, strike } from "./support/hands.mjs";
 import { boxesOf, outOfReach, overlap, resize } from "./support/layout.mjs";
 import { openKnownBench } from "./support/player.mjs";
 import { record } from "./support/recorder.mjs";
@@ -26,11 +26,6 @@ async function faultsOf(tab, selector) {
     ...(await outOfReach(tab, selector)).map(words => `"${words}" is out of reach`),
     ...(await spilling(tab, selector)).map(words => `"${words}" spills out`),
   ];
-}
-
-async function scrollTo(tab, selector) {
-  await tab.run(selector => document.querySelector(selector).scrollIntoView({ block: "nearest" }), selector);
-  return middleOf(tab, selector);
 }
 
 async function aGlassCanBePouredAndPutAway(tab) {
@@ -72,10 +67,10 @@ async function tour(tab, look) {
   }
   await after("Tap to pour");
   for (const label of ["Next glass", "Hear them play"]) {
-    await tab.press("Enter");
+    await strike(tab, "Enter");
     await tab.wait(0.5);
     await look("during a pour");
-    await tab.press("Enter");
+    await strike(tab, "Enter");
     await tab.wait(0.6);
     await look("after a pour");
     await after(label);

@@ -102,16 +102,6 @@ class Tab {
     await until(() => this.run(press, label), `There's no button "${label}".`);
   }
 
-  // `type` is "keyDown" or "keyUp".
-  space(type) {
-    return this.send("Input.dispatchKeyEvent", { type, key: " ", code: "Space" });
-  }
-
-  // Both go at once, so that a busy machine can't turn this into a hold.
-  press(key) {
-    return Promise.all(["keyDown", "keyUp"].map(type => this.send("Input.dispatchKeyEvent", { type, key, code: key })));
-  }
-
   texts(selector) {
     return this.run(selector => [...document.querySelectorAll(selector)].map(each => each.textContent), selector);
   }

@@ -1,5 +1,6 @@
 // Plays whole games in a recording tab.
 import assert from "node:assert/strict";
+import { keyDown, keyUp } from "./hands.mjs";
 
 // The order of tuning. At a true interval, these harmonics of the glass and its reference meet.
 export const turns = [
@@ -34,9 +35,9 @@ export async function play(tab, holds, { listensBefore = 2, listensAfter = 3, is
   for (const [turn, hold] of holds.entries()) {
     await tab.wait(listensBefore);
     const pressed = await tab.time();
-    await tab.space("keyDown");
+    await keyDown(tab, "Space");
     await tab.wait(hold);
-    await tab.space("keyUp");
+    await keyUp(tab, "Space");
     await tab.wait(listensAfter);
     pours.push({ ...turns[turn], pressed, released: pressed + hold, ended: await tab.time(), slip: await shownSlip(tab) });
     await tab.click(turn < 7 ? "Next glass" : "Hear them play");
