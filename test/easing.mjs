@@ -2,11 +2,10 @@
 // Eases the built page's pour in ways that a page test can't.
 import assert from "node:assert/strict";
 import { bareClick, keyDown, keyUp, madeUpPointer, middleOf, mouse, sendEvents, strike } from "./support/hands.mjs";
-import { openKnownBench } from "./support/player.mjs";
+import { caption, openKnownBench } from "./support/player.mjs";
 import { record } from "./support/recorder.mjs";
 import { assertNear, centsAbove, times } from "./support/sound.mjs";
 
-const caption = tab => tab.texts(".caption > *");
 const deadTrue = ["It sings! 100 points", "Do is dead true."];
 
 async function aScreenReaderEases(tab, names) {

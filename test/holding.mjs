@@ -2,10 +2,8 @@
 // Holds the built page's jug, while other hands do other things.
 import assert from "node:assert/strict";
 import { click, finger, keyDown, keyUp, middleOf, mouse, tap } from "./support/hands.mjs";
-import { openKnownBench } from "./support/player.mjs";
+import { caption, openKnownBench } from "./support/player.mjs";
 import { record } from "./support/recorder.mjs";
-
-const caption = tab => tab.texts(".caption > *");
 
 async function aFingerLeavesTheMousesPour(tab) {
   await openKnownBench(tab);

@@ -2,7 +2,7 @@
 // Interrupts the built page in ways that a page test can't.
 import assert from "node:assert/strict";
 import { keyDown, keyUp, middleOf, mouse, strike } from "./support/hands.mjs";
-import { learnTrueHolds, openKnownBench } from "./support/player.mjs";
+import { caption, learnTrueHolds, openKnownBench, refuseToCopy, trueSet } from "./support/player.mjs";
 import { record } from "./support/recorder.mjs";
 
 // The focus moves to a frame, so the browser itself sends a blur while the page stays in sight.
@@ -46,7 +46,7 @@ async function leavingEndsAnEasedPour(tab) {
   await strike(tab, "e");
   await tab.run(() => document.querySelector(".ease").click());
   await tab.wait(1);
-  assert.deepEqual(await tab.texts(".caption > *"), ["Sweet. 87 points", "Do is 3.4 cents sharp: the pour ended when you left the page."]);
+  assert.deepEqual(await caption(tab), ["Sweet. 87 points", "Do is 3.4 cents sharp: the pour ended when you left the page."]);
 }
 
 // The pour is true just as the left button comes up. Another goes down during it, and comes up
@@ -76,12 +76,10 @@ async function onlyTheLeftButtonPours(tab, hold, { other, liftsFirst, slidesOff 
   assert.deepEqual(await tab.texts(".caption h2"), ["It sings! 100 points"], JSON.stringify({ other, liftsFirst, slidesOff }));
 }
 
-const trueSet = `?set=a${Array(8).fill("8400-70000").join("_")}z`;
-
 async function refusedLinkIsShown(tab) {
   const shownLinks = () => tab.run(() => [...document.querySelectorAll("dialog[open] input")].map(field => field.value));
   await tab.visit(trueSet);
-  await tab.run(() => { navigator.clipboard.writeText = () => Promise.reject(new DOMException("", "NotAllowedError")); });
+  await refuseToCopy(tab);
   await tab.click("Copy a link");
   await tab.wait(0.5);
   assert.deepEqual(await shownLinks(), [tab.address + trueSet]);

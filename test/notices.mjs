@@ -3,7 +3,7 @@
 import assert from "node:assert/strict";
 import { click, keyDown, keyUp, scrollTo } from "./support/hands.mjs";
 import { boxesOf, outOfReach, overlap, resize } from "./support/layout.mjs";
-import { openKnownBench } from "./support/player.mjs";
+import { openKnownBench, refuseToSave } from "./support/player.mjs";
 import { record } from "./support/recorder.mjs";
 
 const sizes = [[320, 568], [375, 667], [390, 844], [480, 568], [641, 568], [740, 360], [844, 390], [768, 1024], [1280, 568], [1280, 800]];
@@ -19,10 +19,8 @@ async function raiseNotices(tab) {
   await tab.wait(0.6);
   await tab.click("Hear them play");
   await tab.goTo("?set=a84");
-  await tab.run(() => {
-    navigator.clipboard.writeText = async () => {};
-    Storage.prototype.setItem = () => { throw new DOMException("", "QuotaExceededError"); };
-  });
+  await tab.run(() => { navigator.clipboard.writeText = async () => {}; });
+  await refuseToSave(tab);
   for (const label of [...Array(4).fill("Copy a link"), "Tune a new set", "Tap to pour", "Ears only"]) {
     await tab.click(label);
     await tab.wait(0.1);

@@ -4,15 +4,9 @@ import assert from "node:assert/strict";
 import { setTimeout as sleep } from "node:timers/promises";
 import { until, withTab } from "./support/chromium.mjs";
 import { keyDown, keyUp, strike } from "./support/hands.mjs";
-import { expectTone, installTap, record, shifted } from "./support/live_sound.mjs";
-
-const friendsLink = `?set=a${Array(8).fill("8400-70000").join("_")}z`;
-
-// Do was poured for 9.4 seconds, and High Do is dry.
-const keptPlace = JSON.stringify({
-  pours: [{ true_after: 8400, water: 72_500 }, { true_after: 8400, water: 0 }],
-  sum: 89_300, was_left: false, is_on_last_screen: false,
-});
+import { expectTone, installProbe, listen } from "./support/live_sound.mjs";
+import { keepKnownSet, trueSet } from "./support/player.mjs";
+import { shifted } from "./support/sound.mjs";
 
 async function untilShown(tab, selector, words) {
   await until(async () => (await tab.texts(selector)).join().includes(words), `The page doesn't show "${words}".`);
@@ -27,12 +21,14 @@ async function startPouring(tab) {
 // This has to come first, while the browser hasn't seen a press.
 async function bothGlassesSingFirst(tab) {
   await tab.visit();
-  await tab.run(text => sessionStorage.setItem("place", text), keptPlace);
+
+  // Do was poured for 9.4 seconds, and High Do is dry.
+  await keepKnownSet(tab, [72_500]);
   await tab.reload();
   await sleep(500);
   assert.deepEqual(await tab.texts("section button:enabled"), ["Hear the glasses"]);
   await keyDown(tab, "Space");
-  const sound = await tab.run(record, 1.5);
+  const sound = await listen(tab, 1.5);
   await keyUp(tab, "Space");
 
   // The dry thistle is 159.444 cents sharp.
@@ -54,7 +50,7 @@ async function aReloadEndsThePour(tab) {
 async function backGivesNoSecondPour(tab) {
   await tab.click("Next glass");
   await untilShown(tab, "h1", "Tune Fa");
-  await tab.goTo(friendsLink);
+  await tab.goTo(trueSet);
   await untilShown(tab, ".score", "800");
   await tab.goTo();
   await untilShown(tab, "h1", "Tune Fa");
@@ -62,15 +58,15 @@ async function backGivesNoSecondPour(tab) {
   await startPouring(tab);
   await keyUp(tab, "Space");
   await untilShown(tab, ".caption", "you let go early");
-  const [caption] = await tab.texts(".caption");
+  const [result] = await tab.texts(".caption");
   await tab.run(() => { setTimeout(() => history.go(-2)); });
   await until(() => tab.run(() => window.isOldPage).catch(() => false), "Back doesn't revive the first page.");
-  await untilShown(tab, ".caption", caption);
+  await untilShown(tab, ".caption", result);
 }
 
 await withTab(async tab => {
   tab.runsAsPress = false;
-  await tab.prepare(installTap);
+  await tab.prepare(installProbe);
   await bothGlassesSingFirst(tab);
   await aReloadEndsThePour(tab);
   await backGivesNoSecondPour(tab);

@@ -5,6 +5,8 @@ import assert from "node:assert/strict";
 import { setTimeout as sleep } from "node:timers/promises";
 import { until, withTab } from "./support/chromium.mjs";
 import { click, finger, keyDown, keyUp, middleOf, strike, tap } from "./support/hands.mjs";
+import { installProbe, isSounding, listen, loudest } from "./support/live_sound.mjs";
+import { trueSet } from "./support/player.mjs";
 
 // This runs in the page. After `takeCall`, the sound can't be resumed until the next press. A
 // browser either rejects a request to resume it, or leaves that waiting.
@@ -16,31 +18,18 @@ function installPhone() {
   }
   const refusals = {
     rejects: () => Promise.reject(new DOMException("", "NotAllowedError")),
-    waits: () => pressed.promise.then(() => audio.resume()),
+    waits: () => pressed.promise.then(() => probe.context.resume()),
   };
   window.AudioContext = class extends AudioContext {
-    constructor() {
-      super();
-      window.audio = this;
-      this.tap = new AnalyserNode(this, { fftSize: 32768 });
-      this.tap.connect(super.destination);
-    }
-
-    get destination() {
-      return this.tap;
-    }
-
     resume() {
       return refuse ? refuse() : super.resume();
     }
   };
   window.takeCall = refusal => {
     [refuse, pressed] = [refusals[refusal], Promise.withResolvers()];
-    return audio.suspend();
+    return probe.context.suspend();
   };
 }
-
-const isSounding = tab => tab.run(() => window.audio?.state == "running");
 
 async function takeCall(tab, refusal = "rejects") {
   await until(() => isSounding(tab), "The sound never starts.");
@@ -48,23 +37,15 @@ async function takeCall(tab, refusal = "rejects") {
 }
 
 // The loudest sample of the next half second, or of just before it, by the audio's own clock.
-async function peak(tab) {
-  const end = await tab.run(() => audio.currentTime + 0.5);
-  await until(() => tab.run(end => audio.currentTime > end, end), "The sound stays suspended.");
-  return tab.run(() => {
-    const samples = new Float32Array(audio.tap.fftSize);
-    audio.tap.getFloatTimeDomainData(samples);
-    return samples.reduce((most, sample) => Math.max(most, Math.abs(sample)), 0);
-  });
-}
+const peak = async tab => loudest(await listen(tab, 0.5));
 
 // The player has to hear the two glasses before spending the pour.
-async function aTapWakesTheBench(tab) {
+async function enterWakesTheBench(tab) {
   await tab.visit();
   await tab.click("Start tuning");
   await takeCall(tab);
   await strike(tab, "Enter");
-  await until(() => isSounding(tab), "The bench stays silent after a tap on the jug.");
+  await until(() => isSounding(tab), "The bench stays silent after Enter.");
   assert.deepEqual(await tab.texts(".own .water"), []);
 }
 
@@ -138,7 +119,6 @@ const presses = {
   "a touch": tab => tap(tab, corner),
 };
 
-const trueSet = `?set=a${Array(8).fill("8400-70000").join("_")}z`;
 const screens = [["", "Play Do"], ["", "Show me how"], ["", "Start tuning"], [trueSet, "Play Do"]];
 
 async function anyPressWakesAnyScreen(tab) {
@@ -159,7 +139,7 @@ async function comingBackWakesTheBench(tab) {
   await tab.click("Start tuning");
   await until(() => isSounding(tab), "The sound never starts.");
   await tab.run(async () => {
-    await audio.suspend();
+    await probe.context.suspend();
     document.dispatchEvent(new Event("visibilitychange", { bubbles: true }));
   });
   await until(() => isSounding(tab), "The bench stays silent when the player comes back.");
@@ -178,8 +158,8 @@ async function missedSoundsStayMissed(tab, refusal) {
   }
   await sleep(1200);
   await strike(tab, "q");
-  const loudest = await peak(tab);
-  assert(loudest < 0.001, `When the browser ${refusal}, sounds that were missed come later, and peak at ${loudest}.`);
+  const level = await peak(tab);
+  assert(level < 0.001, `When the browser ${refusal}, sounds that were missed come later, and peak at ${level}.`);
 
   await takeCall(tab, refusal);
   await strike(tab, "5");
@@ -187,9 +167,10 @@ async function missedSoundsStayMissed(tab, refusal) {
 }
 
 await withTab(async tab => {
+  await tab.prepare(installProbe);
   await tab.prepare(installPhone);
   await anyPressWakesAnyScreen(tab);
-  await aTapWakesTheBench(tab);
+  await enterWakesTheBench(tab);
   await comingBackWakesTheBench(tab);
   await hearingStartsNoTappedPour(tab);
   await soundThatNeverStartsIsWaitedFor(tab);

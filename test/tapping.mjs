@@ -2,7 +2,7 @@
 // Presses the built page with Tap to pour on, in ways that a page test can't.
 import assert from "node:assert/strict";
 import { bareClick, click, finger, keyDown, keyUp, madeUpPointer, middleOf, sendEvents, strike } from "./support/hands.mjs";
-import { openKnownBench } from "./support/player.mjs";
+import { caption, openKnownBench } from "./support/player.mjs";
 import { record } from "./support/recorder.mjs";
 
 const openBench = (tab, { isTapToPour = true } = {}) => openKnownBench(tab, { isTapToPour });
@@ -34,8 +34,8 @@ async function eachPressCountsOnce(tab, first, second) {
   await tab.wait(1);
   await presses[second](tab);
   await tab.wait(1);
-  const [caption] = await tab.texts(".caption p");
-  assert.match(caption, /^Do is 124\.3 cents sharp/, `After ${first} and ${second}: ${caption}`);
+  const [, measure] = await caption(tab);
+  assert.match(measure, /^Do is 124\.3 cents sharp/, `After ${first} and ${second}: ${measure}`);
   await presses["a bare click"](tab);
   await tab.wait(0.1);
   assert.deepEqual(await tab.texts(".caption h2"), ["Glass 2 of 8, the thistle"]);
@@ -49,7 +49,7 @@ async function spaceStopsWhatAClickStarted(tab) {
   await tab.wait(2);
   await keyUp(tab, "Space");
   await tab.wait(1);
-  assert.deepEqual(await tab.texts(".caption > *"), ["A gentle waver. 73 points", "Do is 6.9 cents flat: you stopped late."]);
+  assert.deepEqual(await caption(tab), ["A gentle waver. 73 points", "Do is 6.9 cents flat: you stopped late."]);
 }
 
 async function aBareClickNeedsTheSwitch(tab) {

@@ -3,7 +3,7 @@
 import assert from "node:assert/strict";
 import { click, finger, scrollTo, strike } from "./support/hands.mjs";
 import { boxesOf, outOfReach, overlap, resize } from "./support/layout.mjs";
-import { openKnownBench } from "./support/player.mjs";
+import { openKnownBench, refuseToCopy, refuseToSave, trueSet } from "./support/player.mjs";
 import { record } from "./support/recorder.mjs";
 
 async function zoom(tab, width, height, textSize) {
@@ -44,8 +44,6 @@ async function aGlassCanBePouredAndPutAway(tab) {
   assert.deepEqual(await tab.texts("h1"), ["Pour Until It Sings"]);
 }
 
-const trueSet = `?set=a${Array(8).fill("8400-70000").join("_")}z`;
-
 // Calls `look` on each screen, with every button that it can have.
 async function tour(tab, look) {
   const after = async (label, selector) => {
@@ -80,11 +78,11 @@ async function tour(tab, look) {
   await look("on a friend's set");
   await after("Start over", "dialog button");
   await tab.click("Cancel");
-  await tab.run(() => { navigator.clipboard.writeText = () => Promise.reject(new DOMException("", "NotAllowedError")); });
+  await refuseToCopy(tab);
   await after("Copy a link", "dialog button");
 
   await tab.goTo("?set=a84");
-  await tab.run(() => { Storage.prototype.setItem = () => { throw new DOMException("", "QuotaExceededError"); }; });
+  await refuseToSave(tab);
   await after("Ears only", "header button, .toast button, [role=alert] button");
 }
 

@@ -1,26 +1,37 @@
 // Listens to the built page in real time.
 import assert from "node:assert/strict";
+import { shifted } from "./sound.mjs";
 
-// This runs in the page, and taps whatever is connected to the speakers.
-export function installTap() {
+// This runs in the page, and puts a `probe` on whatever is connected to the speakers.
+export function installProbe() {
   const connect = AudioNode.prototype.connect;
   AudioNode.prototype.connect = function (target) {
     if (target instanceof AudioDestinationNode) {
-      window.tap = connect.call(this, new AnalyserNode(this.context, { fftSize: 32768 }));
+      window.probe = connect.call(this, new AnalyserNode(this.context, { fftSize: 32768 }));
     }
     return connect.call(this, target);
   };
 }
 
-// This runs in the page too. It waits on the audio's own clock, which may lag on a busy machine.
-export async function record(delay) {
-  while (!window.tap) await new Promise(resolve => setTimeout(resolve, 20));
-  const end = tap.context.currentTime + delay;
-  while (tap.context.currentTime < end) await new Promise(resolve => setTimeout(resolve, 20));
-  const samples = new Float32Array(tap.fftSize);
-  tap.getFloatTimeDomainData(samples);
-  return { rate: tap.context.sampleRate, samples: [...samples] };
-}
+// Waits this long by the audio's own clock, which may lag on a busy machine, and gives the last 0.7
+// seconds or so of sound.
+export const listen = (tab, seconds) => tab.run(async seconds => {
+  async function until(isDone, complaint) {
+    for (let tries = 0; !isDone(); tries++) {
+      if (tries == 1500) throw new Error(complaint);
+      await new Promise(resolve => setTimeout(resolve, 20));
+    }
+  }
+
+  await until(() => window.probe, "The sound never starts.");
+  const end = probe.context.currentTime + seconds;
+  await until(() => probe.context.currentTime >= end, "The sound stays suspended.");
+  const samples = new Float32Array(probe.fftSize);
+  probe.getFloatTimeDomainData(samples);
+  return { rate: probe.context.sampleRate, samples: [...samples] };
+}, seconds);
+
+export const isSounding = tab => tab.run(() => window.probe?.context.state == "running");
 
 // The amplitude of one frequency, through a Hann window.
 function strength({ rate, samples }, hertz) {
@@ -34,7 +45,6 @@ function strength({ rate, samples }, hertz) {
 }
 
 export const loudest = ({ samples }) => samples.reduce((most, sample) => Math.max(most, Math.abs(sample)), 0);
-export const shifted = (hertz, cents) => hertz * 2 ** (cents / 1200);
 
 // The spectrum has to peak within about a cent and a half of `hertz`.
 export function expectTone(sound, hertz) {

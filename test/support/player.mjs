@@ -1,4 +1,4 @@
-// Plays whole games in a recording tab.
+// What the scripts know of the game, and how they play it. Whatever waits needs a recording tab.
 import assert from "node:assert/strict";
 import { keyDown, keyUp } from "./hands.mjs";
 
@@ -17,12 +17,18 @@ export const turns = [
 export const housePitch = { isConcert: false, makersHertz: 384 };
 export const concertPitch = { isConcert: true, makersHertz: 264 };
 
+// A link to a set of eight true pours.
+export const trueSet = `?set=a${Array(8).fill("8400-70000").join("_")}z`;
+
+// The heading under the glasses, and the line under that.
+export const caption = tab => tab.texts(".caption > *");
+
 // How far the caption says that the pour is out, in cents. It's cut to tenths, so this is the
 // middle of that tenth.
 async function shownSlip(tab) {
-  const [caption] = await tab.texts(".caption p");
-  if (caption.endsWith("dead true.")) return 0;
-  const [, cents, side] = caption.match(/([\d.]+) cents (sharp|flat)/) ?? assert.fail(caption);
+  const [, measure] = await caption(tab);
+  if (measure.endsWith("dead true.")) return 0;
+  const [, cents, side] = measure.match(/([\d.]+) cents (sharp|flat)/) ?? assert.fail(measure);
   return (Number(cents) + 0.05) * (side == "sharp" ? 1 : -1);
 }
 
@@ -54,14 +60,29 @@ export async function learnTrueHolds(tab) {
   return code.slice(1, -1).split("_").map(pour => parseInt(pour) / 1000);
 }
 
-// Opens the bench at a dry glass that comes true after 8.4 seconds. `waters` are the glasses before it.
-export async function openKnownBench(tab, { isTapToPour = false, waters = [] } = {}) {
+// Has the tab keep a set whose dry glass comes true after 8.4 seconds. `waters` are the glasses before it.
+export function keepKnownSet(tab, waters) {
   const pours = [...waters, 0].map(water => ({ true_after: 8400, water }));
   const sum = pours.reduce((total, pour) => total + pour.true_after + pour.water, 0);
   const place = JSON.stringify({ pours, sum, was_left: false, is_on_last_screen: false });
+  return tab.run(text => sessionStorage.setItem("place", text), place);
+}
+
+// Opens the bench at such a set, with nothing else kept.
+export async function openKnownBench(tab, { isTapToPour = false, waters = [] } = {}) {
   await tab.visit();
-  await tab.run(text => { localStorage.clear(); sessionStorage.setItem("place", text); }, place);
+  await tab.run(() => localStorage.clear());
+  await keepKnownSet(tab, waters);
   await tab.reload();
   if (isTapToPour) await tab.click("Tap to pour");
   await tab.wait(1);
 }
+
+// These two last until the next page loads.
+export const refuseToCopy = tab => tab.run(() => {
+  navigator.clipboard.writeText = () => Promise.reject(new DOMException("", "NotAllowedError"));
+});
+
+export const refuseToSave = tab => tab.run(() => {
+  Storage.prototype.setItem = () => { throw new DOMException("", "QuotaExceededError"); };
+});
