@@ -1,7 +1,7 @@
 // These run the page with its real speaker and cupboard. A fake speaker can't be reached from a tab
 // that's unloading, so the tests that reload without hiding it first belong here.
 import test_tabs { css, open_tab, wait }
-import ./player { start_game, uneven_link }
+import ./helpers { start_game, uneven_link }
 
 with test_tabs
 

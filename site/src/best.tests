@@ -1,7 +1,7 @@
 // When a score counts as the best.
 import test_tabs { css, open_tab, wait }
 import ./cupboard { Cupboard }
-import ./player {
+import ./helpers {
   KnownCupboard, QuietSpeaker, play_through, pour_set, reload, start_game, true_hold,
 }
 import ./speaker { Speaker }

@@ -1,7 +1,9 @@
 // Easing a pour on the bench. test/easing.mjs has the bare clicks, and the sound.
 import test_tabs { BrowserTab, css, wait }
 import ./cupboard { Cupboard }
-import ./player { KnownCupboard, QuietSpeaker, caption, pour_for, reload, start_game, true_hold }
+import ./helpers {
+  KnownCupboard, QuietSpeaker, caption, latest_duet, pour_for, reload, start_game, sung, true_hold,
+}
 import ./speaker { Speaker }
 
 with test_tabs, Cupboard = KnownCupboard {}, Speaker = QuietSpeaker {}
@@ -124,7 +126,7 @@ test "the advice says the same on both sides of true, until the glass is full" {
 
 fn stream(tab: BrowserTab) -> (F64, F64) {
   width = tab.attribute(css(".stream"), "stroke-width")?.to_float() else panic("it has no width")
-  (width, Speaker.sing.calls.last()?.args.duet?.flow else panic("nothing is singing"))
+  (width, latest_duet().flow)
 }
 
 test "eased, the jug tips back, and the stream looks and sounds thinner until it's restored" {
@@ -163,7 +165,7 @@ test "E does nothing to a dry glass, and an eased glass is a reference like any 
   tab.click("Stop pouring")
   wait(1s)
   expect caption(tab) == ["It sings! 94 points", "High Do is 1.5 cents flat."]
-  expect Speaker.sing.calls.last()?.args.duet?.own.hertz.round_to(2) == 764.23
+  expect sung().1 == 764.23
   tab.click("Next glass")
   tab.press("space")
   wait(true_hold)

@@ -4,7 +4,7 @@ import test_tabs { BrowserTab, css, open_tab, wait }
 import ./cupboard { Cupboard }
 import ./glass { Glass }
 import ./jug
-import ./player { KnownCupboard, QuietSpeaker, pour_for, reload, start_game, uneven_link }
+import ./helpers { KnownCupboard, QuietSpeaker, pour_for, reload, start_game, uneven_link }
 import ./speaker { Speaker }
 import ./scale
 import ./wording

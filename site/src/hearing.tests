@@ -1,7 +1,7 @@
 // The bench while the browser has stopped the sound. test/suspended.mjs has the real audio context.
 import test_tabs { BrowserTab, css, wait }
 import ./cupboard { Cupboard }
-import ./player { KnownCupboard, QuietSpeaker, caption, pour_for, reload, start_game, true_hold }
+import ./helpers { KnownCupboard, QuietSpeaker, caption, pour_for, reload, start_game, true_hold }
 import ./speaker { Speaker }
 
 with test_tabs, Cupboard = KnownCupboard {}, Speaker = QuietSpeaker {}

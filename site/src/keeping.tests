@@ -1,8 +1,8 @@
 import test_tabs { BrowserTab, css, open_blank_tab, open_tab, role, wait }
 import ./cupboard { Cupboard }
-import ./player {
-  KnownCupboard, QuietSpeaker, caption, play_through, pour_for, pour_set, reload, start_game,
-  true_hold,
+import ./helpers {
+  KnownCupboard, QuietSpeaker, broken_link, caption, play_through, pour_for, pour_set, reload, rung,
+  start_game, sung, true_hold, visit,
 }
 import ./speaker { Speaker }
 
@@ -89,7 +89,7 @@ test "the dry glass that was waiting comes back, and no other is picked" {
   tab.click("Next glass")
   reload(tab)
   expect points(tab) == ["73"] and tab.count(css(".own .water")) == 0
-  expect Speaker.sing.calls.last()?.args.duet?.reference.hertz.round_to(2) == 382.45
+  expect sung().0 == 382.45
   pour_for(tab, true_hold)
   expect points(tab) == ["73", "100"] and Cupboard.pick.calls.size == 2
 }
@@ -130,7 +130,7 @@ test "the last screen comes back as the player's own, and waits to be played" {
     == ["773 of 800 points", "That's your best yet.", "Tune a new set"]
   tab.click("Play this set")
   wait(6s)
-  expect Speaker.ring.calls[so_far..].any(call => call.args.hertz.round_to(2) == 382.45)
+  expect rung(skipped: so_far).has(382.45)
 }
 
 test "Start over on the last screen asks first, and drops the set only on a yes" {
@@ -154,28 +154,20 @@ test "Tune a new set drops the old one" {
 
 test "opening a friend's link leaves the kept set alone, and a new tab starts afresh" {
   tab = with_three_glasses()
-  tab.hide()
-  tab.visit(friends_link)
+  visit(tab, friends_link)
   reload(tab)
   expect tab.texts(css(".score, .best, .primary")) == ["800 of 800 points", "Back to your set"]
   expect tab.stored(:local, "best-score") is none
-  tab.hide()
-  tab.visit("/")
+  visit(tab, "/")
   expect points(tab) == ["73", "100", "100"]
   expect open_tab("/").is_visible("Show me how")
-}
-
-fn open_friends_link(tab: BrowserTab) {
-  tab.hide()
-  tab.visit(friends_link)
-  tab.show()
 }
 
 test "Back to your set shows the same glasses and the same dry one, and so does a reload" {
   tab = with_three_glasses()
   tab.click("Next glass")
   before = (tab.screen(), tab.stored(:session, key))
-  open_friends_link(tab)
+  visit(tab, friends_link)
   expect not tab.is_visible("Tune your own")
   tab.click("Back to your set")
   wait(1s)
@@ -190,7 +182,7 @@ test "Back to your set shows a result that was showing, and why its pour ended" 
   tab = start_game()
   tab.key_down("space")
   wait(7400ms)
-  open_friends_link(tab)
+  visit(tab, friends_link)
   tab.key_up("space")
   tab.click("Back to your set")
   expect caption(tab)[1] == "Do is 6.8 cents sharp: the pour ended when you left the page."
@@ -199,7 +191,7 @@ test "Back to your set shows a result that was showing, and why its pour ended" 
 test "Back to your set shows a finished set from the top, in silence, even after a double click" {
   set_time_limit(120s)
   tab = play_through(late_do)
-  open_friends_link(tab)
+  visit(tab, friends_link)
   tab.click("Play this set")
   wait(1s)
   so_far = Speaker.ring.calls.size
@@ -219,9 +211,7 @@ test "a friend's link offers Tune your own if what was kept is damaged" {
 
 test "a broken link says so, and shows the kept set" {
   tab = play_through(late_do)
-  tab.hide()
-  tab.visit("/?set=a84")
-  tab.show()
+  visit(tab, broken_link)
   expect tab.has_text(css("body"), "That link's set of glasses is broken")
   expect tab.texts(css(".score")) == ["773 of 800 points"] and not tab.address().contains("set=")
 }
@@ -231,9 +221,7 @@ test "Start over on a friend's set asks only if the player has glasses to lose" 
   fresh.click("Start over")
   expect fresh.count(role(:dialog)) == 0 and fresh.is_visible("Show me how")
   tab = with_three_glasses()
-  tab.hide()
-  tab.visit(friends_link)
-  tab.show()
+  visit(tab, friends_link)
   tab.click("Start over")
   tab.click("Put them away")
   reload(tab)

@@ -1,6 +1,8 @@
-import test_tabs { BrowserTab, css, open_tab, wait }
+import test_tabs { BrowserTab, css, wait }
 import ./cupboard { Cupboard }
-import ./player { KnownCupboard, QuietSpeaker, caption, pour_for, start_game, true_hold }
+import ./helpers {
+  KnownCupboard, QuietSpeaker, caption, open_first_screen, pour_for, start_game, true_hold,
+}
 import ./speaker { Speaker }
 
 with test_tabs, Cupboard = KnownCupboard {}, Speaker = QuietSpeaker {}
@@ -26,9 +28,8 @@ test "a slow throb turns the knot at its own rate, and a fast one at the top spe
 
 test "with reduced motion, a dry glass's knot is a blur that stands still" {
   set_time_limit(120s)
-  tab = open_tab("/")
+  tab = open_first_screen()
   tab.set_reduced_motion(true)
-  tab.set_frame_rate(5)
   tab.click("Start tuning")
   strands = List.filled_by(6, i => strand_shown(tab, i + 1))
   expect tab.count(css(".knot polygon")) == 6 and Set.of(strands).size == 6

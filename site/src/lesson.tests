@@ -1,13 +1,11 @@
-import test_tabs { BrowserTab, css, open_tab, wait }
-import ./player { QuietSpeaker, caption }
+import test_tabs { BrowserTab, css, wait }
+import ./helpers { QuietSpeaker, caption, latest_duet, open_first_screen, sung }
 import ./speaker { Speaker }
 
 with test_tabs, Speaker = QuietSpeaker {}
 
 fn open_lesson(is_concert: Bool = false) -> BrowserTab {
-  tab = open_tab("/")
-  tab.set_frame_rate(5)
-  if is_concert { tab.click("Concert pitch") }
+  tab = open_first_screen(is_concert: is_concert)
   tab.click("Show me how")
   tab
 }
@@ -22,7 +20,7 @@ test "the lesson pours a glass until it's true, and can be heard again" {
   wait(10s)
   expect caption(tab)[0] == "Still. Let go!" and tab.count(css(".stream")) == 0
   expect tab.texts(css(".rate")) == ["0.0 throbs a second"]
-  expect Speaker.sing.calls.last()?.args.duet?.own.hertz == 384.0
+  expect latest_duet().own.hertz == 384.0
   expect tab.count(css(".knot")) == 1
   tab.click("Ears only")
   expect tab.count(css(".knot")) == 0
@@ -63,11 +61,6 @@ test "a lesson that's cut short leaves nothing in the player's glass" {
   tab.click("Start over")
   tab.click("Show me how")
   expect caption(tab)[0] == "Two glasses, out of tune"
-}
-
-fn sung() -> (F64, F64) {
-  duet = Speaker.sing.calls.last()?.args.duet else panic("nothing is singing")
-  (duet.reference.hertz.round_to(2), duet.own.hertz.round_to(2))
 }
 
 test "Hear a third does the same for La against a pure Fa, and leaves Do dry and uneased" {

@@ -1,7 +1,8 @@
-import test_tabs { BrowserTab, css, wait }
+import test_tabs { css, wait }
 import ./cupboard { Cupboard }
-import ./player {
-  KnownCupboard, QuietSpeaker, caption, play_through, start_game, true_hold, uneven_pours,
+import ./helpers {
+  KnownCupboard, QuietSpeaker, broken_link, caption, play_through, start_game, true_hold,
+  uneven_pours, visit,
 }
 import ./speaker { Speaker }
 
@@ -10,12 +11,6 @@ with test_tabs, Cupboard = KnownCupboard {}, Speaker = QuietSpeaker {}
 const copied = "Link copied. Whoever opens it can play these glasses."
 const broken = "That link's set of glasses is broken, but you can tune your own."
 const unsaved = "Your changes couldn't be saved on this device."
-
-fn open_broken_link(tab: BrowserTab) {
-  tab.hide()
-  tab.visit("/?set=a84")
-  tab.show()
-}
 
 test "a finger pours at once after a link is copied" {
   set_time_limit(120s)
@@ -37,7 +32,7 @@ test "Hear the glasses can be pressed under a broken link's warning"
   (width, height) = each((320, 568), (740, 360))
   tab = start_game()
   tab.resize(width, height)
-  open_broken_link(tab)
+  visit(tab, broken_link)
   expect not tab.bounding_box(css(".toast")).overlaps(tab.bounding_box("Hear the glasses"))
   tab.tap("Hear the glasses")
   expect tab.is_visible(broken) and tab.is_visible("Hold to pour")
@@ -65,7 +60,7 @@ test "dismissing a notice neither ends a held pour nor keeps it from ending" {
   set_time_limit(120s)
   key = each("space", "enter")
   tab = start_game()
-  open_broken_link(tab)
+  visit(tab, broken_link)
   tab.set_storage_full(true)
   tab.key_down(key)
   tab.click("Ears only")

@@ -1,8 +1,8 @@
 import test_tabs { BrowserTab, css, open_tab, role, wait }
 import ./cupboard { Cupboard }
-import ./player {
-  KnownCupboard, QuietSpeaker, caption, pour_for, pour_set, reload, true_hold, uneven_link,
-  uneven_pours,
+import ./helpers {
+  KnownCupboard, QuietSpeaker, caption, play_through, pour_for, reload, rung, start_game, sung,
+  true_hold, uneven_link, uneven_pours, visit,
 }
 import ./speaker { Speaker }
 
@@ -15,36 +15,10 @@ fn pure_scale(is_concert: Bool) -> List<F64> {
   if is_concert { concert_scale } else { house_scale }
 }
 
-fn start_tuning(is_concert: Bool) -> BrowserTab {
-  tab = open_tab("/")
-  tab.set_frame_rate(5)
-  if tab.is_checked("Concert pitch") != is_concert { tab.click("Concert pitch") }
-  tab.click("Start tuning")
-  tab
-}
-
-fn finish_set(is_concert: Bool, lateness: [Int]) -> BrowserTab {
-  tab = start_tuning(is_concert)
-  pour_set(tab, lateness)
-  tab.click("Hear them play")
-  wait(550ms)
-  tab
-}
-
-// The reference, and then the glass that's being tuned.
-fn sung() -> (F64, F64) {
-  duet = Speaker.sing.calls.last()?.args.duet else panic("nothing is singing")
-  (duet.reference.hertz.round_to(2), duet.own.hertz.round_to(2))
-}
-
-fn rung_since(so_far: Int) -> List<F64> {
-  Speaker.ring.calls[so_far..].map(call => call.args.hertz.round_to(2))
-}
-
 fn ring_keys(tab: BrowserTab, keys: [Int]) -> List<F64> {
   so_far = Speaker.ring.calls.size
   for key in keys { tab.press("{key}") }
-  rung_since(so_far)
+  rung(skipped: so_far)
 }
 
 // The pitches in the tune's opening, which has the whole scale, from low to high.
@@ -54,7 +28,7 @@ fn played_by(tab: BrowserTab, label: Str) -> List<F64> {
   tab.click(label)
   wait(6s)
   var pitches = List<F64>()
-  for hertz in rung_since(so_far).sorted() {
+  for hertz in rung(skipped: so_far).sorted() {
     if not pitches.has(hertz) { pitches.push(hertz) }
   }
 
@@ -88,7 +62,7 @@ test "Space and Enter each work the switch once, as they do Ears only" {
 }
 
 test "at concert pitch, each pour is sung and scored from a maker's glass of 264 Hz" {
-  tab = start_tuning(true)
+  tab = start_game(is_concert: true)
   expect sung().0 == 264.0
   pour_for(tab, 9400ms)
   expect caption(tab) == ["A gentle waver. 73 points", "Do is 6.9 cents flat: you let go late."]
@@ -103,7 +77,7 @@ test "at concert pitch, each pour is sung and scored from a maker's glass of 264
 }
 
 test "at concert pitch, easing counts just the same" {
-  tab = start_tuning(true)
+  tab = start_game(is_concert: true)
   tab.key_down("space")
   wait(7400ms)
   tab.press("e")
@@ -115,13 +89,13 @@ test "at concert pitch, easing counts just the same" {
 // A dry Do throbs 34.6 times a second, or 23.8 at concert pitch. The calm is 10 / (10 + that).
 test "the knot shows the throb of the set's own pitch" {
   (is_concert, calm) = each((false, "0.22"), (true, "0.29"))
-  tab = start_tuning(is_concert)
+  tab = start_game(is_concert: is_concert)
   tab.store(:local, "concert-pitch", "{not is_concert}")
   expect tab.attribute(css(".knot"), "style") is some(style) and style.contains(calm)
 }
 
 test "eight true pours at concert pitch put La at 440 Hz, in the tune too" {
-  tab = finish_set(true, List.filled(8, 0))
+  tab = play_through(List.filled(8, 0), is_concert: true)
   expect tab.texts(css(".score, .story"))
     == ["800 of 800 points", "It didn't. Every glass is dead true."]
   expect tab.is_checked("Concert pitch")
@@ -136,22 +110,22 @@ test "eight true pours at concert pitch put La at 440 Hz, in the tune too" {
 test "the same pours show the same points and cents at either pitch, and share one best" {
   set_time_limit(120s)
   figures = css("h1, .score, .story, .drift, tbody tr")
-  concert = finish_set(true, uneven_pours).texts(figures)
-  expect finish_set(false, List.filled(8, -7400)).texts(css(".best")) == ["Your best is 657."]
-  expect concert.size == 19 and finish_set(false, uneven_pours).texts(figures) == concert
+  concert = play_through(uneven_pours, is_concert: true).texts(figures)
+  expect play_through(List.filled(8, -7400)).texts(css(".best")) == ["Your best is 657."]
+  expect concert.size == 19 and play_through(uneven_pours).texts(figures) == concert
 }
 
 test "the last screen's switch is for the next set, and leaves this one as it was poured" {
   set_time_limit(120s)
   was_concert = each(false, true)
   poured = pure_scale(was_concert)
-  tab = finish_set(was_concert, List.filled(8, 0))
+  tab = play_through(List.filled(8, 0), is_concert: was_concert)
   tab.click("Copy a link")
   link = tab.copied() else panic("no link was copied")
   wait(2s)
   tab.click("Concert pitch")
   wait(4s)
-  expect rung_since(0).size > 8 and rung_since(0).all(hertz => poured.has(hertz))
+  expect rung().size > 8 and rung().all(hertz => poured.has(hertz))
   tab.click("Copy a link")
   expect tab.copied() == link
   expect played_by(tab, "Play a perfect set") == poured
@@ -166,7 +140,7 @@ test "the last screen's switch is for the next set, and leaves this one as it wa
 test "another tab's switch doesn't move a set that's being poured, even after a reload" {
   was_concert = each(false, true)
   (low, high) = (pure_scale(was_concert)[0], pure_scale(was_concert)[7])
-  tab = start_tuning(was_concert)
+  tab = start_game(is_concert: was_concert)
   tab.key_down("space")
   wait(4s)
   tab.store(:local, "concert-pitch", "{not was_concert}")
@@ -183,10 +157,8 @@ test "another tab's switch doesn't move a set that's being poured, even after a 
 
 test "a friend's set has its own pitch, and changes neither the switch nor the kept set" {
   is_concert = each(false, true)
-  tab = start_tuning(is_concert)
-  tab.hide()
-  tab.visit("/?set={if is_concert { "a" } else { "c" }}{List.filled(8, "8400-70000").join("_")}z")
-  tab.show()
+  tab = start_game(is_concert: is_concert)
+  visit(tab, "/?set={if is_concert { "a" } else { "c" }}{List.filled(8, "8400-70000").join("_")}z")
   expect played_by(tab, "Play this set") == pure_scale(not is_concert)
   expect played_by(tab, "Play a perfect set") == pure_scale(not is_concert)
   expect tab.is_checked("Concert pitch") == is_concert

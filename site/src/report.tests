@@ -1,6 +1,6 @@
 import test_tabs { BrowserTab, css, open_tab }
 import ./cupboard { Cupboard }
-import ./player { KnownCupboard, QuietSpeaker, play_through, uneven_pours }
+import ./helpers { KnownCupboard, QuietSpeaker, play_through, uneven_pours }
 import ./speaker { Speaker }
 
 with test_tabs, Cupboard = KnownCupboard {}, Speaker = QuietSpeaker {}

@@ -1,6 +1,8 @@
 import test_tabs { css, open_tab, wait }
 import ./cupboard { Cupboard }
-import ./player { KnownCupboard, QuietSpeaker, play_through, uneven_link, uneven_pours }
+import ./helpers {
+  KnownCupboard, QuietSpeaker, latest_duet, play_through, uneven_link, uneven_pours,
+}
 import ./speaker { Speaker }
 
 with test_tabs, Cupboard = KnownCupboard {}, Speaker = QuietSpeaker {}
@@ -32,7 +34,7 @@ test "a set at concert pitch sounds so for a friend, whose own set is still at 3
   tab.click("Copy a link")
   expect tab.copied() is some(copied) and copied.ends_with(link)
   tab.click("Tune your own")
-  expect Speaker.sing.calls.last()?.args.duet?.reference.hertz == 384.0
+  expect latest_duet().reference.hertz == 384.0
 }
 
 test "slips that are too small to show aren't named, though they add up to a drift" {

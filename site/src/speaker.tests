@@ -1,12 +1,8 @@
 import test_tabs { wait }
 import ./cupboard { Cupboard }
-import ./player { KnownCupboard, QuietSpeaker, pour_for, start_game, true_hold }
+import ./helpers { KnownCupboard, QuietSpeaker, latest_duet, pour_for, start_game, true_hold }
 
 with test_tabs, Cupboard = KnownCupboard {}, Speaker = QuietSpeaker {}
-
-fn latest_duet() -> Duet {
-  Speaker.sing.calls.last()?.args.duet else panic("nothing is singing")
-}
 
 test "the pitch that's sounded falls all through a pour, and the reference holds steady" {
   tab = start_game()

@@ -1,7 +1,9 @@
 // Pouring with Tap to pour on. test/tapping.mjs has the clicks that come with no pointer or key.
 import test_tabs { BrowserTab, becomes_true, css, open_tab, wait }
 import ./cupboard { Cupboard }
-import ./player { KnownCupboard, QuietSpeaker, caption, pour_for, reload, start_game, true_hold }
+import ./helpers {
+  KnownCupboard, QuietSpeaker, caption, open_first_screen, pour_for, reload, start_game, true_hold,
+}
 import ./speaker { Speaker }
 
 with test_tabs, Cupboard = KnownCupboard {}, Speaker = QuietSpeaker {}
@@ -158,8 +160,7 @@ fn expect_to_be_told(tab: BrowserTab, words: Str) {
 }
 
 test "no instruction speaks of holding or letting go" {
-  tab = open_tab("/")
-  tab.set_frame_rate(5)
+  tab = open_first_screen()
   tab.click("Tap to pour")
   expect_to_be_told(tab, "Stop when it's still.")
   tab.click("Show me how")

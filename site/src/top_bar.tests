@@ -1,6 +1,6 @@
 import test_tabs { BrowserTab, open_tab, role, wait }
 import ./cupboard { Cupboard }
-import ./player { KnownCupboard, QuietSpeaker, caption, pour_for, start_game, true_hold }
+import ./helpers { KnownCupboard, QuietSpeaker, caption, pour_for, start_game, true_hold }
 import ./speaker { Speaker }
 
 with test_tabs, Cupboard = KnownCupboard {}, Speaker = QuietSpeaker {}

@@ -1,4 +1,4 @@
-// What the page tests share.
+// The helpers that the page tests share. It has no tests of its own.
 import test_tabs { BrowserTab, css, open_tab, wait }
 import ./cupboard { Cupboard }
 import ./glass { TrueTime }
@@ -13,9 +13,16 @@ pub KnownCupboard is Cupboard {
   fn pick(self) -> TrueTime { 8400 }
 }
 
-pub fn start_game() -> BrowserTab {
+// A test's tabs share their switches, so an earlier one may have left Concert pitch on.
+pub fn open_first_screen(is_concert: Bool = false) -> BrowserTab {
   tab = open_tab("/")
   tab.set_frame_rate(5)
+  if tab.is_checked("Concert pitch") != is_concert { tab.click("Concert pitch") }
+  tab
+}
+
+pub fn start_game(is_concert: Bool = false) -> BrowserTab {
+  tab = open_first_screen(is_concert: is_concert)
   tab.click("Start tuning")
   tab
 }
@@ -34,6 +41,13 @@ pub fn reload(tab: BrowserTab) {
   tab.show()
 }
 
+// Goes to another address in the same tab, which is hidden first for the same reason.
+pub fn visit(tab: BrowserTab, address: Str) {
+  tab.hide()
+  tab.visit(address)
+  tab.show()
+}
+
 // Each pour is let go this many milliseconds late. The last one's result is left showing.
 pub fn pour_set(tab: BrowserTab, lateness: [Int]) {
   tab.set_frame_rate(1)
@@ -43,8 +57,8 @@ pub fn pour_set(tab: BrowserTab, lateness: [Int]) {
   }
 }
 
-pub fn play_through(lateness: [Int]) -> BrowserTab {
-  tab = start_game()
+pub fn play_through(lateness: [Int], is_concert: Bool = false) -> BrowserTab {
+  tab = start_game(is_concert: is_concert)
   pour_set(tab, lateness)
   tab.click("Hear them play")
 
@@ -60,6 +74,8 @@ pub const uneven_pours = [1000, 0, -800, 0, 3000, 0, -400, 0]
 pub const uneven_link = "/?set=a8400-72500_8400-70000_8400-68000_8400-70000"
   + "_8400-77500_8400-70000_8400-69000_8400-70000z"
 
+pub const broken_link = "/?set=a84"
+
 pub fn caption(tab: BrowserTab) -> List<Text> { tab.texts(css(".caption > *")) }
 
 // A test reads what was sounded from the port's calls.
@@ -70,4 +86,21 @@ pub QuietSpeaker is Speaker {
   fn ring(self, _hertz: F64, _seconds: F64, _loudness: F64) {}
   fn set_muted(self, _is_muted: Bool) {}
   fn status(self) -> Status { @sound }
+}
+
+pub fn latest_duet() -> Duet {
+  Speaker.sing.calls.last()?.args.duet else panic("nothing is singing")
+}
+
+// The frequencies of the reference, and then of the glass that's being tuned.
+pub fn sung() -> (F64, F64) {
+  duet = latest_duet()
+  (duet.reference.hertz.round_to(2), duet.own.hertz.round_to(2))
+}
+
+// The frequencies that have rung, after the first `skipped`. A melody is louder than its harmony.
+pub fn rung(skipped: Int = 0, melody_only: Bool = false) -> List<F64> {
+  Speaker.ring.calls[skipped..]
+    .filter(call => call.args.loudness == 1.0 or not melody_only)
+    .map(call => call.args.hertz.round_to(2))
 }
