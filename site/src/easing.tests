@@ -2,7 +2,8 @@
 import test_tabs { BrowserTab, css, wait }
 import ./cupboard { Cupboard }
 import ./helpers {
-  KnownCupboard, QuietSpeaker, caption, latest_duet, pour_for, reload, start_game, sung, true_hold,
+  Hand, KnownCupboard, QuietSpeaker, caption, latest_duet, lift, pour_for, put_down, reload,
+  start_game, sung, true_hold,
 }
 import ./speaker { Speaker }
 
@@ -208,23 +209,13 @@ test "an eased glass is the very one that a shorter plain hold makes" (gaps: [Ga
   expect plain.stored(:session, "place") is some(kept) and tab.stored(:session, "place") == kept
 }
 
-type Pointer = mouse | finger
+const pointers: List<Hand> = [:mouse, :finger]
 
-fn hold_with(tab: BrowserTab, pointer: Pointer) {
-  if pointer == :finger { return tab.finger_down(css(".pour"), 60.0, 20.0) }
-  tab.point_at(css(".pour"), 60.0, 20.0)
-  tab.pointer_down()
-}
-
-fn slide(tab: BrowserTab, pointer: Pointer, target: Str, x: F64 = 40.0) {
+fn slide(tab: BrowserTab, pointer: Hand, target: Str, x: F64 = 40.0) {
   if pointer == :finger { tab.finger_move(target, x, 20.0) } else { tab.point_at(target, x, 20.0) }
 }
 
-fn let_go(tab: BrowserTab, pointer: Pointer) {
-  if pointer == :finger { tab.finger_up() } else { tab.pointer_up() }
-}
-
-fn slide_out_and_back(tab: BrowserTab, pointer: Pointer) {
+fn slide_out_and_back(tab: BrowserTab, pointer: Hand) {
   for (target, time) in [("Ease", 2s), (css(".stage"), 2s), (css(".pour"), 3s)] {
     wait(time)
     slide(tab, pointer, target)
@@ -233,14 +224,14 @@ fn slide_out_and_back(tab: BrowserTab, pointer: Pointer) {
 
 test "sliding onto Ease eases, sliding back restores, and the table changes nothing" {
   set_time_limit(120s)
-  pointer = Pointer.all[each(0..2)]
+  pointer = pointers[each(0..2)]
   plain = start_game()
   pour_for(plain, 9400ms)
   tab = start_game()
-  hold_with(tab, pointer)
+  put_down(tab, pointer, css(".pour"))
   slide_out_and_back(tab, pointer)
   wait(6400ms)
-  let_go(tab, pointer)
+  lift(tab, pointer)
   expect caption(tab)[0] == "A gentle waver. 73 points"
   expect plain.stored(:session, "place") is some(kept) and tab.stored(:session, "place") == kept
 }
@@ -249,7 +240,7 @@ test "a mouse that isn't holding the jug eases nothing, even if its button is do
   set_time_limit(120s)
   tab = start_game()
   tab.key_down("space")
-  if each(false, true) { hold_with(tab, :mouse) }
+  if each(false, true) { put_down(tab, :mouse, css(".pour")) }
   slide_out_and_back(tab, :mouse)
   wait(1400ms)
   tab.key_up("space")
@@ -258,9 +249,9 @@ test "a mouse that isn't holding the jug eases nothing, even if its button is do
 
 test "moving about on one button doesn't undo E" {
   set_time_limit(120s)
-  pointer = Pointer.all[each(0..2)]
+  pointer = pointers[each(0..2)]
   tab = start_game()
-  hold_with(tab, pointer)
+  put_down(tab, pointer, css(".pour"))
   tab.press("e")
   slide(tab, pointer, css(".pour"), x: 90.0)
   expect is_eased(tab)
@@ -273,12 +264,12 @@ test "moving about on one button doesn't undo E" {
 
 test "letting go on another button ends the pour, and presses nothing" {
   set_time_limit(120s)
-  (pointer, target) = (Pointer.all[each(0..2)], each("Ease", "Mute"))
+  (pointer, target) = (pointers[each(0..2)], each("Ease", "Mute"))
   tab = start_game()
-  hold_with(tab, pointer)
+  put_down(tab, pointer, css(".pour"))
   wait(true_hold)
   slide(tab, pointer, target)
-  let_go(tab, pointer)
+  lift(tab, pointer)
   wait(1s)
   expect caption(tab)[1] == "Do is dead true." and tab.count(css("[aria-pressed=true]")) == 0
 }

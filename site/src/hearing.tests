@@ -1,7 +1,10 @@
 // The bench while the browser has stopped the sound. test/suspended.mjs has the real audio context.
 import test_tabs { BrowserTab, css, wait }
 import ./cupboard { Cupboard }
-import ./helpers { KnownCupboard, QuietSpeaker, caption, pour_for, reload, start_game, true_hold }
+import ./helpers {
+  Hand, KnownCupboard, QuietSpeaker, caption, lift, pour_for, put_down, reload, start_game,
+  true_hold,
+}
 import ./speaker { Speaker }
 
 with test_tabs, Cupboard = KnownCupboard {}, Speaker = QuietSpeaker {}
@@ -15,30 +18,6 @@ fn is_waiting(tab: BrowserTab) -> Bool {
   tab.is_visible("Hear the glasses") and tab.count(css(".pour, .own .water")) == 0
 }
 
-type Hand = mouse | finger | space | enter
-
-fn put_down(tab: BrowserTab, hand: Hand) {
-  match hand {
-    :mouse => {
-      tab.hover("Hear the glasses")
-      tab.pointer_down()
-    }
-    :finger => tab.finger_down("Hear the glasses", 60.0, 20.0)
-    :space | :enter => tab.key_down(hand.name)
-  }
-}
-
-fn lift(tab: BrowserTab, hand: Hand) {
-  match hand {
-    :mouse => tab.pointer_up()
-    :finger => tab.finger_up()
-    :space | :enter => {
-      tab.key_repeat(hand.name)
-      tab.key_up(hand.name)
-    }
-  }
-}
-
 test "a press on Hear the glasses pours nothing, whether the sound comes back during it or never" {
   set_time_limit(120s)
   hand = Hand.all[each(0..4)]
@@ -47,7 +26,7 @@ test "a press on Hear the glasses pours nothing, whether the sound comes back du
   if is_tapping { tab.click("Tap to pour") }
   stop_sound()
   expect is_waiting(tab)
-  put_down(tab, hand)
+  put_down(tab, hand, "Hear the glasses")
   if each(false, true) { Speaker.sound = :running }
   wait(3s)
   lift(tab, hand)

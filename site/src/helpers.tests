@@ -34,6 +34,32 @@ pub fn pour_for(tab: BrowserTab, time: Duration) {
   wait(600ms)
 }
 
+pub type Hand = mouse | finger | space | enter
+
+// A key goes down wherever the focus is, and not on `button`.
+pub fn put_down(tab: BrowserTab, hand: Hand, button: Str) {
+  match hand {
+    :mouse => {
+      tab.hover(button)
+      tab.pointer_down()
+    }
+    :finger => tab.finger_down(button, 60.0, 20.0)
+    :space | :enter => tab.key_down(hand.name)
+  }
+}
+
+// A key repeats first, as one that has been held does.
+pub fn lift(tab: BrowserTab, hand: Hand) {
+  match hand {
+    :mouse => tab.pointer_up()
+    :finger => tab.finger_up()
+    :space | :enter => {
+      tab.key_repeat(hand.name)
+      tab.key_up(hand.name)
+    }
+  }
+}
+
 // A fake speaker can't be reached from a tab that's unloading, so this one is hidden first.
 pub fn reload(tab: BrowserTab) {
   tab.hide()

@@ -2,13 +2,12 @@
 import test_tabs { BrowserTab, becomes_true, css, open_tab, wait }
 import ./cupboard { Cupboard }
 import ./helpers {
-  KnownCupboard, QuietSpeaker, caption, open_first_screen, pour_for, reload, start_game, true_hold,
+  Hand, KnownCupboard, QuietSpeaker, caption, lift, open_first_screen, pour_for, put_down, reload,
+  start_game, true_hold,
 }
 import ./speaker { Speaker }
 
 with test_tabs, Cupboard = KnownCupboard {}, Speaker = QuietSpeaker {}
-
-type Hand = mouse | finger | space | enter
 
 fn start_tapping() -> BrowserTab {
   tab = open_tab("/", browser: "tapping")
@@ -20,25 +19,9 @@ fn start_tapping() -> BrowserTab {
 }
 
 fn press_for(tab: BrowserTab, hand: Hand, time: Duration) {
-  match hand {
-    :mouse => {
-      tab.hover(css(".pour"))
-      tab.pointer_down()
-      wait(time)
-      tab.pointer_up()
-    }
-    :finger => {
-      tab.finger_down(css(".pour"), 60.0, 20.0)
-      wait(time)
-      tab.finger_up()
-    }
-    :space | :enter => {
-      tab.key_down(hand.name)
-      wait(time)
-      tab.key_repeat(hand.name)
-      tab.key_up(hand.name)
-    }
-  }
+  put_down(tab, hand, css(".pour"))
+  wait(time)
+  lift(tab, hand)
 }
 
 test "any press starts a pour and any other stops it, each once and as it goes down" {
