@@ -2,7 +2,7 @@
 import test_tabs { css, open_tab, wait }
 import ./cupboard { Cupboard }
 import ./helpers {
-  KnownCupboard, QuietSpeaker, play_through, pour_set, reload, start_game, true_hold,
+  KnownCupboard, QuietSpeaker, play_through, pour_set, reload, start_game, true_hold, uneven_pours,
 }
 import ./speaker { Speaker }
 
@@ -25,6 +25,17 @@ test "a set counts as the best though it's put away before it's heard" {
   pour_set(tab, worthless_pours)
   tab.click("Hear them play")
   expect tab.texts(css(".score, .best")) == ["0 of 800 points", "Your best is 773."]
+}
+
+test "the best score is kept, and neither a worse set nor a friend's replaces it" {
+  set_time_limit(120s)
+  first = play_through(List.filled(8, 4000))
+  expect first.texts(css(".score, .best")) == ["0 of 800 points"]
+  second = play_through(uneven_pours)
+  expect second.texts(css(".best")) == ["That's your best yet."]
+  friend = open_tab("/?set={List.filled(8, "8400-70000").join("_")}")
+  expect friend.texts(css(".score, .best")) == ["800 of 800 points"]
+  expect play_through(List.filled(8, 4000)).texts(css(".best")) == ["Your best is 657."]
 }
 
 test "a set of no points isn't called a best" {

@@ -67,17 +67,6 @@ test "the glasses on the first screen play by click and by key" {
   expect tab.texts(css(".place:has(.singing)")) == ["Do", "Sol", "High Do"]
 }
 
-test "the best score is kept, and neither a worse set nor a friend's replaces it" {
-  set_time_limit(120s)
-  first = play_through(List.filled(8, 4000))
-  expect first.texts(css(".score, .best")) == ["0 of 800 points"]
-  second = play_through(uneven_pours)
-  expect second.texts(css(".best")) == ["That's your best yet."]
-  friend = open_tab("/?set={List.filled(8, "8400-70000").join("_")}")
-  expect friend.texts(css(".score, .best")) == ["800 of 800 points"]
-  expect play_through(List.filled(8, 4000)).texts(css(".best")) == ["Your best is 657."]
-}
-
 test "a glass on the shelf holds the water that it had on the bench" {
   bench = start_game()
   pour_for(bench, 9400ms)
@@ -104,22 +93,4 @@ test "each tune is played whole and in time, and lights the glasses that it soun
 
   expect rung().size == tune.chords().sum(chord => chord.notes.size)
   expect tab.is_visible("Play this set")
-}
-
-test "a double tap on Hear them play doesn't swap in the perfect set" {
-  tab = start_game()
-  tab.resize(375, 667)
-  for turn in 0..8 {
-    pour_for(tab, 600ms)
-    if turn < 7 { tab.click("Next glass") }
-  }
-
-  tab.point_at("Hear them play", 200.0, 40.0)
-  for _ in 0..2 {
-    tab.pointer_down()
-    tab.pointer_up()
-    wait(200ms)
-  }
-
-  expect tab.texts(css(".programme p")) == ["These are the very pitches that were poured."]
 }

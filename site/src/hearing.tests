@@ -40,6 +40,29 @@ test "a press on Hear the glasses pours nothing, whether the sound comes back du
   expect caption(tab)[0] == "It sings! 100 points"
 }
 
+test "after a reload, Hear the glasses pours nothing, and passes the focus to the pour button"
+    with Speaker = QuietSpeaker { sound: :stopped } {
+  way = each("space", "enter", "mouse")
+  tab = start_game()
+  reload(tab)
+  expect tab.texts(css("section button")) == ["Hear the glasses", "Ease E"]
+    and tab.is_disabled("Ease")
+  if way == "mouse" {
+    tab.click("Hear the glasses")
+  } else {
+    tab.key_down(way)
+    wait(1s)
+    tab.key_repeat(way)
+    wait(1s)
+    tab.key_up(way)
+  }
+
+  wait(1s)
+  expect tab.count(css(".own .water")) == 0 and tab.is_focused("Hold to pour")
+  pour_for(tab, true_hold)
+  expect tab.texts(css(".progress b")) == ["100", "·", "·", "·", "·", "·", "·", "·"]
+}
+
 test "a touch that sends no click still brings the pour button back" {
   tab = start_game()
   stop_sound()

@@ -94,29 +94,6 @@ test "the dry glass that was waiting comes back, and no other is picked" {
   expect points(tab) == ["73", "100"] and Cupboard.pick.calls.size == 2
 }
 
-test "if the sound needs a press, that one pours nothing, however long it's held"
-    with Speaker = QuietSpeaker { sound: :stopped } {
-  way = each("space", "enter", "mouse")
-  tab = start_game()
-  reload(tab)
-  expect tab.texts(css("section button")) == ["Hear the glasses", "Ease E"]
-    and tab.is_disabled("Ease")
-  if way == "mouse" {
-    tab.click("Hear the glasses")
-  } else {
-    tab.key_down(way)
-    wait(1s)
-    tab.key_repeat(way)
-    wait(1s)
-    tab.key_up(way)
-  }
-
-  wait(1s)
-  expect tab.count(css(".own .water")) == 0 and tab.is_focused("Hold to pour")
-  pour_for(tab, true_hold)
-  expect points(tab) == ["100"]
-}
-
 test "the last screen comes back as the player's own, and waits to be played" {
   tab = play_through(late_do)
   rows = tab.texts(css("tbody tr"))
