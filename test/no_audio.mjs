@@ -5,7 +5,7 @@ import { keyDown, keyUp } from "./support/hands.mjs";
 import { openKnownBench } from "./support/player.mjs";
 import { record } from "./support/recorder.mjs";
 
-// This runs in the page. Stet catches an error in a handler or a task, and logs it.
+// This runs in the page, and notes each error that's thrown or logged.
 function noteFaults() {
   window.faults = [];
   addEventListener("error", event => faults.push(event.message));

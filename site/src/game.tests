@@ -3,10 +3,10 @@ import random
 import test_tabs { BrowserTab, css, wait }
 import ./cupboard { Cupboard }
 import ./glass { Glass }
-import ./jug
 import ./helpers { KnownCupboard, QuietSpeaker, reload, start_game }
-import ./speaker { Speaker }
+import ./jug
 import ./scale
+import ./speaker { Speaker }
 import ./wording
 
 with test_tabs, Cupboard = KnownCupboard {}, Speaker = QuietSpeaker {}
